@@ -1,0 +1,36 @@
+// The game's colors. Glyphs alone say all that a player needs, so it works without them too.
+import extra/tui { Color }
+
+pub const upright: Color = :rgb(48, 52, 68)
+pub const ledge: Color = :rgb(128, 128, 138)
+pub const ledge_mark: Color = :rgb(78, 78, 88)
+pub const glass: Color = :rgb(95, 175, 235)
+pub const glint: Color = :rgb(225, 245, 255)
+pub const grime: Color = :rgb(135, 115, 80)
+pub const drip: Color = :rgb(255, 175, 0)
+pub const skyline: Color = :rgb(38, 38, 62)
+pub const lamp: Color = :rgb(215, 175, 95)
+pub const pavement: Color = :rgb(88, 88, 92)
+pub const road: Color = :rgb(38, 38, 40)
+pub const text: Color = :rgb(238, 238, 238)
+
+// The color that's `part` of `whole` steps from one color to another.
+fn blend(from: (u8, u8, u8), to: (u8, u8, u8), part: Int, whole: Int) -> (u8, u8, u8) {
+  require 0 <= part <= whole and whole > 0
+
+  (
+    between(from.0, to.0, part, whole),
+    between(from.1, to.1, part, whole),
+    between(from.2, to.2, part, whole),
+  )
+}
+
+fn between(from: Int, to: Int, part: Int, whole: Int) -> u8 {
+  u8(from + (to - from) * part / whole)
+}
+
+// `depth` goes from 0 overhead to 100 at the horizon.
+pub fn sky(depth: Int) -> Color {
+  (red, green, blue) = blend((18, 20, 60), (190, 95, 95), depth, 100)
+  :rgb(red, green, blue)
+}

@@ -1,0 +1,61 @@
+// The shape of the tower's face, on a grid of spots. Row 0 is just below the roof. Each floor has
+// two rows of glass and then a ledge, and an upright frame stands on both sides of each pane.
+import random { Rng }
+
+pub const floors = 10
+pub const bays = 7
+pub const pane_count = floors * bays
+pub const pane_width = 5
+pub const pane_height = 2
+pub const bay_width = pane_width + 1
+pub const floor_height = pane_height + 1
+pub const width = bays * bay_width + 1
+pub const height = floors * floor_height
+
+pub type Column = Int where 0 <= it < width
+pub type Row = Int where 0 <= it < height
+
+// Panes are numbered as a page is read, from the top left.
+pub type PaneId = Int where 0 <= it < pane_count
+
+// One of a pane's columns.
+pub type Lane = Int where 0 <= it < pane_width
+
+pub data Spot { column: Column, row: Row }
+
+pub fn is_ledge(row: Row) -> Bool { row % floor_height == pane_height }
+
+// Returns the pane whose glass is at this spot, or none on a frame or a ledge.
+pub fn Spot.pane(self) -> PaneId? {
+  if is_ledge(@row) or @column % bay_width == 0 { return none }
+  @row / floor_height * bays + @column / bay_width
+}
+
+pub fn Spot.lane(self) -> Lane {
+  require @pane() is not none
+
+  @column % bay_width - 1
+}
+
+// The top left spot of a pane's glass.
+pub fn corner(pane: PaneId) -> Spot {
+  claim result.pane() == some(pane)
+
+  Spot { column: pane % bays * bay_width + 1, row: pane / bays * floor_height }
+}
+
+// For each floor, the columns at which its ledge has a gap that water can fall through.
+pub data Tower { gaps: List<List<Column>> } where gaps.size == floors
+
+// Every ledge gets a gap in each half, so there's always a choice of where to put the bucket.
+pub fn Tower.generate(edit rng: Rng) -> Tower {
+  middle = width / 2
+  var gaps = List<List<Column>>()
+  for _ in 0..floors {
+    gaps.push([rng.between(2, middle - 4), rng.between(middle + 4, width - 3)])
+  }
+
+  Tower { gaps }
+}
+
+pub fn Tower.gaps_below(self, row: Row) -> [Column] { @gaps[row / floor_height] }
