@@ -8,6 +8,10 @@ pub const glass: Color = :rgb(95, 175, 235)
 pub const glint: Color = :rgb(225, 245, 255)
 pub const grime: Color = :rgb(135, 115, 80)
 pub const drip: Color = :rgb(255, 175, 0)
+pub const deck: Color = :rgb(255, 225, 60)
+pub const overalls: Color = :rgb(200, 30, 45)
+pub const skin: Color = :rgb(255, 225, 190)
+pub const bucket: Color = :rgb(0, 125, 85)
 pub const skyline: Color = :rgb(38, 38, 62)
 pub const lamp: Color = :rgb(215, 175, 95)
 pub const pavement: Color = :rgb(88, 88, 92)

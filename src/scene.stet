@@ -1,6 +1,8 @@
 // Paints the tower and the city around it, in the tower's own columns and rows.
 import ./canvas { Canvas }
 import ./palette
+import ./platform { Platform }
+import ./shift { Shift }
 import ./tower { Tower }
 
 // The scene runs from the sky above the roof down to the road.
@@ -47,9 +49,7 @@ fn paint_ledge(edit canvas: Canvas, shape: Tower, row: tower.Row) {
   for gap in shape.gaps_below(row) { canvas.paint(gap, row, "▽", palette.text, palette.upright) }
 }
 
-pub fn paint(edit canvas: Canvas, shape: Tower) {
-  paint_city(edit canvas, tower.height)
-  paint_roof(edit canvas)
+fn paint_face(edit canvas: Canvas, shape: Tower) {
   for row in 0..tower.height {
     if tower.is_ledge(row) {
       paint_ledge(edit canvas, shape, row)
@@ -62,4 +62,40 @@ pub fn paint(edit canvas: Canvas, shape: Tower) {
     corner = tower.corner(pane)
     paint_pane(edit canvas, corner.column, corner.row)
   }
+}
+
+fn paint_platform(edit canvas: Canvas, shape: Tower, deck: Platform) {
+  for column in [0, tower.width - 1] {
+    canvas.paint(column, -1, "◙", palette.deck)
+    for row in 0..deck.deck_at(column).0 { canvas.paint(column, row, "│", palette.text) }
+  }
+
+  // The deck doesn't hide a gap, since that's what the player aims the bucket at.
+  for column in 0..tower.width {
+    (row, third) = deck.deck_at(column)
+    if tower.is_ledge(row) and shape.gaps_below(row).has(column) { continue }
+    canvas.paint(column, row, ["▀", "━", "▄"][third], palette.deck)
+  }
+
+  hand = deck.hand()
+  canvas.paint(hand.column, hand.row - 1, "☻", palette.skin, palette.overalls)
+  canvas.paint(hand.column - 1, hand.row, `/█\`, palette.overalls)
+  (middle, level) = deck.mouth()
+  canvas.paint(middle - 2, level, `\___/`, palette.text, palette.bucket)
+}
+
+// The first row to show. There's more to see below the platform, where the drips go.
+fn camera_top(deck: Platform, rows: Size) -> Int {
+  wanted = deck.deck_at(tower.width / 2).0 - rows * 2 / 5
+  min(max(wanted, top), bottom - rows)
+}
+
+pub fn paint(work: Shift, columns: Size, rows: Size) -> Canvas {
+  var canvas =
+    Canvas.new((tower.width - columns) / 2, camera_top(work.platform, rows), columns, rows)
+  paint_city(edit canvas, tower.height)
+  paint_roof(edit canvas)
+  paint_face(edit canvas, work.tower)
+  paint_platform(edit canvas, work.tower, work.platform)
+  canvas
 }

@@ -1,20 +1,38 @@
 // What the screen shows, and what each key does.
 import extra/term_ui as ui
-import extra/tui { Frame }
 import ./app { App }
-import ./canvas { Canvas }
+import ./platform { Direction, Winches }
 import ./scene
-import ./tower
+import ./shift
+
+const tick = 1s / shift.ticks_per_second
+
+const winch_keys: List<(Char, Winches, Direction)> = [
+  ('w', :left, :up),
+  ('s', :left, :down),
+  ('i', :right, :up),
+  ('k', :right, :down),
+  ('t', :both, :up),
+  ('g', :both, :down),
+]
 
 // This runs again after every key or timer, so change the state only inside a handler, such as
 // `if ui.is_pressed(…)` or `if ui.every(…)`.
 pub fn show(edit app: App) {
-  if ui.is_pressed(:char('q')) { ui.quit() }
-  ui.canvas((edit frame) => draw(edit frame, app))
+  for (letter, winches, direction) in winch_keys {
+    if is_typed(letter) { app.shift.crank(winches, direction) }
+  }
+
+  if ui.is_pressed(:up) { app.shift.crank(:right, :up) }
+  if ui.is_pressed(:down) { app.shift.crank(:right, :down) }
+  if is_typed('q') { ui.quit() }
+  if ui.every("tick", tick) { app.shift.tick() }
+  ui.canvas(
+    (edit frame) => scene.paint(app.shift, frame.columns, frame.rows).show(edit frame, 0, 0)
+  )
 }
 
-fn draw(edit frame: Frame, app: App) {
-  var canvas = Canvas.new((tower.width - frame.columns) / 2, scene.top, frame.columns, frame.rows)
-  scene.paint(edit canvas, app.tower)
-  canvas.show(edit frame, 0, 0)
+// Caps Lock is next to the left winch's keys, so capitals work too.
+fn is_typed(letter: Char) -> Bool {
+  ui.is_pressed(:char(letter)) or ui.is_pressed(:char(letter.upper_ascii()))
 }

@@ -1,15 +1,61 @@
 // A Session runs the view with no terminal.
 
-fn render(edit session: ui.Session, edit app: App) -> Text {
-  session.render((edit provider) => with ui.View = edit provider { show(edit app) }).text()
+type Player { app: App, session: ui.Session }
+
+fn Player.new(size: (Int, Int) = (80, 24)) -> Player {
+  var player = Player { app: App.new(1), session: ui.Session.new(size) }
+  _ = player.screen()
+  player
+}
+
+fn Player.screen(edit self) -> Text {
+  @session.render((edit provider) => with ui.View = edit provider { show(edit @app) }).text()
+}
+
+// Types the keys, and then lets this many ticks go by.
+fn Player.press(edit self, keys: Str, ticks: Int = 0) {
+  @session.send_keys(keys)
+  _ = @screen()
+  for _ in 0..ticks {
+    @session.advance(tick)
+    _ = @screen()
+  }
 }
 
 test "a tall screen shows the gaps in all ten ledges" {
-  var app = App.new(1), session = ui.Session.new((80, 40))
-  expect render(edit session, edit app).count("▽") == 20
+  var player = Player.new((80, 40))
+  expect player.screen().count("▽") == 20
+}
+
+test "each winch has its keys" {
+  (keys, left, right) = each(
+    ("w", 1, 2),
+    ("s", 3, 2),
+    ("S", 3, 2),
+    ("i", 2, 1),
+    ("k", 2, 3),
+    ("\x1b[A", 2, 1),
+    ("\x1b[B", 2, 3),
+    ("t", 1, 1),
+    ("g", 3, 3),
+  )
+
+  var player = Player.new()
+  player.press(keys, ticks: 3)
+  deck = player.app.shift.platform
+  expect deck.deck_at(0).0 == left and deck.deck_at(42).0 == right
+}
+
+test "the screen follows the platform down to the street" {
+  var player = Player.new()
+  for _ in 0..9 {
+    player.press("ggg", ticks: 9)
+    expect player.screen().contains(`\___/`)
+  }
+
+  expect player.screen().contains("──    ──")
 }
 
 test "a screen of any size can be drawn" (columns: u8, rows: u8) {
-  var app = App.new(1), session = ui.Session.new((Int(columns), Int(rows)))
-  _ = render(edit session, edit app)
+  _ = Player.new((Int(columns), Int(rows)))
 }

@@ -1,0 +1,130 @@
+// The hanging platform: a deck with a winch at each end. The washer stands on the deck, and the
+// bucket rolls on a rail under it, so they pass each other freely.
+import ./tower { Column, Row, Spot }
+
+// A winch moves one step in a tick.
+pub const steps_per_row = 3
+const max_tilt = 3 * steps_per_row
+
+// A key that's held down repeats faster than a winch turns. Without a limit on how far the orders
+// get ahead, the platform would run on long after the key was let go.
+const max_lead = 3 * steps_per_row
+
+// How far below the roof a part of the deck is, in steps.
+pub type Depth = Int where steps_per_row <= it <= (tower.height - 1) * steps_per_row
+
+pub data Winch { depth: Depth, goal: Depth }
+
+pub type Winches = left | right | both
+
+pub table Direction | steps: Int {
+  up                | -steps_per_row
+  down              | steps_per_row
+}
+
+// Positions along the deck are in twentieths of a column, and speeds in those per tick.
+const parts_per_column = 20
+const left_stop = 3 * parts_per_column
+const right_stop = (tower.width - 4) * parts_per_column
+const acceleration = 2
+
+type Position = Int where left_stop <= it <= right_stop
+type Speed = Int where -26 <= it <= 26
+
+pub data Slider { position: Position, speed: Speed = 0 }
+
+// The washer's boots grip on a slope of one row, which lets the player move the bucket alone.
+table top_speeds(steepness: Int) -> (Speed, Speed) {
+  0    => (0, 0)
+  1    => (0, 8)
+  2    => (6, 12)
+  3    => (11, 20)
+  else => (16, 26)
+}
+
+pub type Platform {
+  pub readonly left: Winch,
+  pub readonly right: Winch,
+  pub readonly washer: Slider,
+  pub readonly bucket: Slider,
+}
+  // **It never tips over.** The types of its fields keep it on the tower, with its load on board.
+  claim (@left.depth - @right.depth).abs() <= max_tilt
+  claim (@left.goal - @right.goal).abs() <= max_tilt
+
+// Returns a level platform whose deck is at this row, with the washer at its left end.
+pub fn Platform.new(row: Row) -> Platform {
+  require row >= 1
+
+  winch = Winch { depth: row * steps_per_row, goal: row * steps_per_row }
+  Platform {
+    left: winch,
+    right: winch,
+    washer: Slider { position: left_stop },
+    bucket: Slider { position: left_stop + tower.bay_width * parts_per_column },
+  }
+}
+
+fn Winch.cranked(self, direction: Direction) -> Winch? {
+  goal = try Depth.of(@goal + direction.steps)
+  if (goal - @depth).abs() > max_lead { return none }
+  Winch { depth: @depth, goal }
+}
+
+// Orders one row of rope from these winches. If either can't give it, neither does.
+pub fn Platform.crank(edit self, winches: Winches, direction: Direction) {
+  // **Each winch moves only its own end,** and only the way that it was told to.
+  claim if winches == :left { @right == old @right }
+  claim if winches == :right { @left == old @left }
+  claim @left == old @left or @left.goal == old @left.goal + direction.steps
+  claim @right == old @right or @right.goal == old @right.goal + direction.steps
+
+  left = (if winches == :right { some(@left) } else { @left.cranked(direction) }) else return
+  right = (if winches == :left { some(@right) } else { @right.cranked(direction) }) else return
+  if (left.goal - right.goal).abs() > max_tilt { return }
+  (@left, @right) = (left, right)
+}
+
+// How many whole rows the right end is below the left.
+pub fn Platform.tilt(self) -> Int { (@right.depth - @left.depth) / steps_per_row }
+
+fn Winch.turned(self) -> Winch {
+  Winch { depth: @depth + (@goal - @depth).sign(), goal: @goal }
+}
+
+fn Slider.slid(self, wanted: Speed) -> Slider {
+  speed = @speed + (wanted - @speed).clamp(-acceleration, acceleration)
+  position = (@position + speed).clamp(left_stop, right_stop)
+  Slider { position, speed: if position == @position + speed { speed } else { 0 } }
+}
+
+pub fn Platform.tick(edit self) {
+  // An end that has no orders stays where it is.
+  claim if (old @left).depth == (old @left).goal { @left == old @left }
+  claim if (old @right).depth == (old @right).goal { @right == old @right }
+
+  slope = @tilt()
+  (washer_speed, bucket_speed) = top_speeds(slope.abs())
+  @washer = @washer.slid(washer_speed * slope.sign())
+  @bucket = @bucket.slid(bucket_speed * slope.sign())
+  (@left, @right) = (@left.turned(), @right.turned())
+}
+
+pub fn Slider.column(self) -> Column { (@position + parts_per_column / 2) / parts_per_column }
+
+// Returns the row that the deck is in at this column, and which third of that row, from the top.
+pub fn Platform.deck_at(self, column: Column) -> (Row, Int) {
+  span = tower.width - 1
+  depth = (@left.depth * (span - column) + @right.depth * column + span / 2) / span
+  ((depth + 1) / steps_per_row, (depth + 1) % steps_per_row)
+}
+
+// Where the washer's squeegee is.
+pub fn Platform.hand(self) -> Spot {
+  Spot { column: @washer.column(), row: @deck_at(@washer.column()).0 - 1 }
+}
+
+// The middle of the bucket's mouth. On the lowest floor, that's a row below the tower's last.
+pub fn Platform.mouth(self) -> (Column, Int) {
+  (@bucket.column(), @deck_at(@bucket.column()).0 + 1)
+}

@@ -1,0 +1,84 @@
+fn Platform.run(edit self, ticks: Int) {
+  for _ in 0..ticks { @tick() }
+}
+
+fn Platform.end_rows(self) -> (Int, Int) { (@deck_at(0).0, @deck_at(tower.width - 1).0) }
+
+// A platform whose right end has been lowered by this many rows, a second ago.
+fn tilted(rows: Int) -> Platform {
+  var platform = Platform.new(5)
+  for _ in 0..rows { platform.crank(:right, :down) }
+  platform.run(20)
+  platform
+}
+
+test "each winch moves its own end by a row" {
+  var platform = Platform.new(5)
+  platform.crank(:left, :up)
+  platform.run(20)
+  expect platform.end_rows() == (4, 5)
+  platform.crank(:right, :down)
+  platform.run(20)
+  expect platform.end_rows() == (4, 6)
+  platform.crank(:both, :down)
+  platform.run(20)
+  expect platform.end_rows() == (5, 7)
+}
+
+test "a winch stops at a tilt of three rows, and the other can catch up" {
+  var platform = tilted(3)
+  platform.crank(:right, :down)
+  platform.run(20)
+  expect platform.end_rows() == (5, 8)
+  platform.crank(:left, :down)
+  platform.run(20)
+  expect platform.end_rows() == (6, 8)
+}
+
+test "the platform stops at the roof and at the street, and keeps its tilt" {
+  var platform = tilted(1)
+  for (direction, ends) in [(Direction.up, (1, 2)), (Direction.down, (28, 29))] {
+    for _ in 0..200 {
+      platform.crank(:both, direction)
+      platform.tick()
+    }
+
+    expect platform.end_rows() == ends
+  }
+}
+
+test "a key that's held down doesn't store up orders" {
+  var platform = Platform.new(5)
+  for _ in 0..50 { platform.crank(:both, :down) }
+  platform.run(200)
+  expect platform.end_rows() == (8, 8)
+}
+
+test "one row of tilt rolls the bucket, and two slide the washer too" {
+  start = Platform.new(5)
+  expect tilted(0).washer == start.washer and tilted(0).bucket == start.bucket
+  expect tilted(1).washer == start.washer and tilted(1).bucket.position > start.bucket.position
+  expect start.washer.position < tilted(2).washer.position < tilted(3).washer.position
+}
+
+test "both slide downhill to the stop at either end" {
+  var platform = tilted(2)
+  platform.run(200)
+  expect platform.washer.column() == 39 and platform.bucket.column() == 39
+  for _ in 0..2 {
+    platform.crank(:left, :down)
+    platform.crank(:right, :up)
+  }
+
+  platform.run(200)
+  expect platform.washer.column() == 3 and platform.bucket.column() == 3
+}
+
+test "leveling the deck stops the slide within two columns" {
+  var platform = tilted(2)
+  column = platform.washer.column()
+  for _ in 0..2 { platform.crank(:right, :up) }
+  platform.run(100)
+  expect platform.washer.speed == 0 and platform.bucket.speed == 0
+  expect platform.washer.column() - column <= 2
+}
