@@ -2,8 +2,9 @@
 import ./canvas { Canvas }
 import ./palette
 import ./platform { Platform }
+import ./route
 import ./shift { Shift }
-import ./tower { Tower }
+import ./tower { Spot, Tower }
 
 // The scene runs from the sky above the roof down to the road.
 pub const top = -4
@@ -44,9 +45,16 @@ fn paint_pane(edit canvas: Canvas, column: Int, row: Int) {
   canvas.paint(column, row + 1, " /   ", palette.glint, palette.glass)
 }
 
+// A ledge's marks come from the rule that drips follow, so they can't mislead the player.
 fn paint_ledge(edit canvas: Canvas, shape: Tower, row: tower.Row) {
-  canvas.paint(0, row, "═".repeat(tower.width), palette.ledge_mark, palette.ledge)
-  for gap in shape.gaps_below(row) { canvas.paint(gap, row, "▽", palette.text, palette.upright) }
+  for column in 0..tower.width {
+    match route.step_from(shape, Spot { column, row }) {
+      :down => canvas.paint(column, row, "▽", palette.text, palette.upright)
+      :left => canvas.paint(column, row, "«", palette.ledge_mark, palette.ledge)
+      :right => canvas.paint(column, row, "»", palette.ledge_mark, palette.ledge)
+      :wait => canvas.paint(column, row, "=", palette.ledge_mark, palette.ledge)
+    }
+  }
 }
 
 fn paint_face(edit canvas: Canvas, shape: Tower) {

@@ -25,6 +25,7 @@ fn Player.press(edit self, keys: Str, ticks: Int = 0) {
 test "a tall screen shows the gaps in all ten ledges" {
   var player = Player.new((80, 40))
   expect player.screen().count("▽") == 20
+  expect player.screen().contains("»»▽««")
 }
 
 test "each winch has its keys" {

@@ -1,0 +1,52 @@
+// Which way water goes from any spot on the tower.
+import ./tower { Column, Spot, Tower }
+
+pub type Step = down | left | right | wait
+
+spec fn is_nearest(gaps: [Column], column: Int, gap: Int) -> Bool {
+  every other in gaps { (gap - column).abs() <= (other - column).abs() }
+}
+
+// The step to take on a ledge whose open gaps are at these columns.
+fn along_ledge(gaps: [Column], column: Column) -> Step {
+  // **The lowest open route.** Water falls if it can, and waits only if there's no way down at all.
+  // Otherwise it heads for the nearest gap, and for the left one if two are as near.
+  claim (result == :down) == gaps.has(column)
+  claim (result == :wait) == gaps.is_empty()
+  claim (result == :left) == any gap in gaps { gap < column and is_nearest(gaps, column, gap) }
+
+  // It never runs off the end of a ledge.
+  claim if result == :right {
+    any gap in gaps { gap > column }
+  }
+
+  nearest = gaps.min_by(gap => ((gap - column).abs(), gap)) else return :wait
+  if nearest < column { :left } else if nearest > column { :right } else { :down }
+}
+
+pub fn step_from(shape: Tower, spot: Spot) -> Step {
+  claim if not tower.is_ledge(spot.row) { result == :down }
+
+  if tower.is_ledge(spot.row) {
+    along_ledge(shape.gaps_below(spot.row), spot.column)
+  } else {
+    :down
+  }
+}
+
+// Returns where water goes next from this spot, or none if it falls to the street.
+pub fn next_spot(shape: Tower, spot: Spot) -> Spot? {
+  // Water never climbs or jumps, and it leaves the tower only at the bottom.
+  claim if result is some(next) {
+    next.row >= spot.row and next.row - spot.row + (next.column - spot.column).abs() <= 1
+  }
+
+  claim if result is none { spot.row == tower.height - 1 }
+
+  match step_from(shape, spot) {
+    :down => Spot { column: spot.column, row: try tower.Row.of(spot.row + 1) }
+    :left => Spot { column: spot.column - 1, row: spot.row }
+    :right => Spot { column: spot.column + 1, row: spot.row }
+    :wait => spot
+  }
+}
