@@ -6,7 +6,10 @@ pub const ledge: Color = :rgb(128, 128, 138)
 pub const ledge_mark: Color = :rgb(78, 78, 88)
 pub const glass: Color = :rgb(95, 175, 235)
 pub const glint: Color = :rgb(225, 245, 255)
-pub const grime: Color = :rgb(135, 115, 80)
+pub const smeared_glass: Color = :rgb(135, 165, 175)
+pub const dirty_glass: Color = :rgb(85, 90, 85)
+pub const grime: Color = :rgb(165, 135, 85)
+pub const streak: Color = :rgb(70, 35, 5)
 pub const drip: Color = :rgb(255, 175, 0)
 pub const deck: Color = :rgb(255, 225, 60)
 pub const overalls: Color = :rgb(200, 30, 45)

@@ -1,10 +1,12 @@
 // Paints the tower and the city around it, in the tower's own columns and rows.
 import ./canvas { Canvas }
 import ./palette
+import ./pane { Pane }
 import ./platform { Platform }
 import ./route
 import ./shift { Shift }
 import ./tower { Spot, Tower }
+import ./wall { Drip, Wall }
 
 // The scene runs from the sky above the roof down to the road.
 pub const top = -4
@@ -39,10 +41,50 @@ pub fn paint_roof(edit canvas: Canvas) {
   canvas.paint(tower.width / 2 - 1, -3, "╻", palette.drip)
 }
 
-// Paints the glass of a pane whose top left corner is at this column and row.
-fn paint_pane(edit canvas: Canvas, column: Int, row: Int) {
-  canvas.paint(column, row, "  // ", palette.glint, palette.glass)
-  canvas.paint(column, row + 1, " /   ", palette.glint, palette.glass)
+pub const streak = "║"
+
+// Paints the glass of a pane whose top left corner is at this column and row. Its film of grime is
+// thicker if it needs more than one wipe.
+pub fn paint_pane(edit canvas: Canvas, glass: Pane, column: Int, row: Int) {
+  if glass.is_clean() {
+    canvas.paint(column, row, "  // ", palette.glint, palette.glass)
+    canvas.paint(column, row + 1, " /   ", palette.glint, palette.glass)
+    return
+  }
+
+  film = if glass.grime == 0 { " " } else if glass.dirt() <= pane.wipe_strength { "░" } else { "▒" }
+  paper = if glass.grime == 0 { palette.smeared_glass } else { palette.dirty_glass }
+  for y in row..row + tower.pane_height {
+    for lane, is_streaked in glass.streaks {
+      if is_streaked {
+        canvas.paint(column + lane, y, streak, palette.streak, paper)
+      } else {
+        canvas.paint(column + lane, y, film, palette.grime, paper)
+      }
+    }
+  }
+}
+
+pub fn paint_drip(edit canvas: Canvas, drip: Drip, row: Int) {
+  canvas.paint(
+    drip.spot.column,
+    row,
+    if drip.load > 1 { "●" } else { "•" },
+    palette.drip,
+    palette.streak,
+  )
+}
+
+// The puddle spreads from the middle of the pavement, by a column for each two units.
+pub fn paint_puddle(edit canvas: Canvas, dirt: Size, ground: Int) {
+  columns = dirt.ceil_div(2)
+  canvas.paint(
+    (tower.width - columns) / 2,
+    ground,
+    "≈".repeat(columns),
+    palette.drip,
+    palette.streak,
+  )
 }
 
 // A ledge's marks come from the rule that drips follow, so they can't mislead the player.
@@ -57,7 +99,7 @@ fn paint_ledge(edit canvas: Canvas, shape: Tower, row: tower.Row) {
   }
 }
 
-fn paint_face(edit canvas: Canvas, shape: Tower) {
+fn paint_face(edit canvas: Canvas, shape: Tower, dirt: Wall) {
   for row in 0..tower.height {
     if tower.is_ledge(row) {
       paint_ledge(edit canvas, shape, row)
@@ -66,9 +108,9 @@ fn paint_face(edit canvas: Canvas, shape: Tower) {
     }
   }
 
-  for pane in 0..tower.pane_count {
-    corner = tower.corner(pane)
-    paint_pane(edit canvas, corner.column, corner.row)
+  for id, glass in dirt.deposits.panes {
+    corner = tower.corner(id)
+    paint_pane(edit canvas, glass, corner.column, corner.row)
   }
 }
 
@@ -85,11 +127,25 @@ fn paint_platform(edit canvas: Canvas, shape: Tower, deck: Platform) {
     canvas.paint(column, row, ["▀", "━", "▄"][third], palette.deck)
   }
 
-  hand = deck.hand()
-  canvas.paint(hand.column, hand.row - 1, "☻", palette.skin, palette.overalls)
-  canvas.paint(hand.column - 1, hand.row, `/█\`, palette.overalls)
   (middle, level) = deck.mouth()
   canvas.paint(middle - 2, level, `\___/`, palette.text, palette.bucket)
+}
+
+// Brackets show which pane a wipe would clean, since a tilted deck can straddle two floors.
+fn paint_washer(edit canvas: Canvas, work: Shift) {
+  corner = tower.corner(work.target())
+  for row, (left, right) in [("┌", "┐"), ("└", "┘")] {
+    canvas.paint(corner.column - 1, corner.row + row, left, palette.text)
+    canvas.paint(corner.column + tower.pane_width, corner.row + row, right, palette.text)
+  }
+
+  hand = work.platform.hand()
+  canvas.paint(hand.column, hand.row - 1, "☻", palette.skin, palette.overalls)
+  canvas.paint(hand.column - 1, hand.row, `/█\`, palette.overalls)
+  if work.stroke > 0 {
+    is_early = work.stroke > shift.ticks_per_wipe / 2
+    canvas.paint(hand.column + if is_early { -1 } else { 1 }, hand.row - 1, "┳", palette.text)
+  }
 }
 
 // The first row to show. There's more to see below the platform, where the drips go.
@@ -103,7 +159,10 @@ pub fn paint(work: Shift, columns: Size, rows: Size) -> Canvas {
     Canvas.new((tower.width - columns) / 2, camera_top(work.platform, rows), columns, rows)
   paint_city(edit canvas, tower.height)
   paint_roof(edit canvas)
-  paint_face(edit canvas, work.tower)
+  paint_face(edit canvas, work.tower, work.wall)
+  paint_puddle(edit canvas, work.wall.deposits.street, tower.height)
   paint_platform(edit canvas, work.tower, work.platform)
+  paint_washer(edit canvas, work)
+  for drip in work.wall.drips { paint_drip(edit canvas, drip, drip.spot.row) }
   canvas
 }

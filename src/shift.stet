@@ -1,24 +1,50 @@
 // One morning's work on one tower. It goes forward a tick at a time, and never reads a clock.
 import random
 import ./platform { Direction, Platform, Winches }
-import ./tower { Tower }
+import ./tower { PaneId, Tower }
+import ./wall { Wall }
 
 pub const ticks_per_second = 20
+pub const ticks_per_wipe = 10
 
 // A tower's number is the seed of all that's random about it.
 pub type Shift {
   pub readonly number: u32,
   pub readonly tower: Tower,
   pub readonly platform: Platform,
+  pub readonly wall: Wall,
+  // The ticks until the washer's arm is free, and whether he's been told to wipe again then.
+  pub readonly stroke: Size = 0,
+  has_wipe_waiting: Bool = false,
 }
 
 pub fn Shift.new(number: u32) -> Shift {
   var rng = random.new(number)
-  Shift { number, tower: Tower.generate(edit rng), platform: Platform.new(tower.pane_height) }
+  shape = Tower.generate(edit rng)
+  grime = List.filled_by(tower.pane_count, _ => Size(rng.between(2, 4)))
+  Shift { number, tower: shape, platform: Platform.new(tower.pane_height), wall: Wall.new(grime) }
 }
 
 pub fn Shift.crank(edit self, winches: Winches, direction: Direction) {
   @platform.crank(winches, direction)
 }
 
-pub fn Shift.tick(edit self) { @platform.tick() }
+// The pane that the washer is at.
+pub fn Shift.target(self) -> PaneId {
+  @platform.hand().nearest_pane() else panic("the washer stops short of the last upright")
+}
+
+// A wipe that's asked for during another is made when that one ends, so quick taps aren't lost.
+pub fn Shift.wipe(edit self) {
+  @has_wipe_waiting = @stroke > 0
+  if @stroke > 0 or @wall.pane(@target()).is_clean() { return }
+  @wall.wipe(@platform.hand())
+  @stroke = ticks_per_wipe
+}
+
+pub fn Shift.tick(edit self) {
+  @platform.tick()
+  @wall.tick(@tower)
+  if @stroke > 0 { @stroke -= 1 }
+  if @has_wipe_waiting { @wipe() }
+}

@@ -27,8 +27,19 @@ pub fn is_ledge(row: Row) -> Bool { row % floor_height == pane_height }
 
 // Returns the pane whose glass is at this spot, or none on a frame or a ledge.
 pub fn Spot.pane(self) -> PaneId? {
-  if is_ledge(@row) or @column % bay_width == 0 { return none }
+  if is_ledge(@row) or @column % bay_width == 0 { none } else { @nearest_pane() }
+}
+
+// Returns the pane that a washer reaches from this spot. A ledge goes with the pane above it, and
+// an upright with the pane to its right, so only the last upright has none.
+pub fn Spot.nearest_pane(self) -> PaneId? {
+  if @column == width - 1 { return none }
   @row / floor_height * bays + @column / bay_width
+}
+
+// Returns the spot in the same column on this floor's ledge.
+pub fn Spot.on_ledge(self) -> Spot {
+  Spot { column: @column, row: @row - @row % floor_height + pane_height }
 }
 
 pub fn Spot.lane(self) -> Lane {

@@ -25,6 +25,7 @@ pub fn show(edit app: App) {
 
   if ui.is_pressed(:up) { app.shift.crank(:right, :up) }
   if ui.is_pressed(:down) { app.shift.crank(:right, :down) }
+  if ui.is_pressed(:char(' ')) { app.shift.wipe() }
   if is_typed('q') { ui.quit() }
   if ui.every("tick", tick) { app.shift.tick() }
   ui.canvas(

@@ -47,6 +47,15 @@ test "each winch has its keys" {
   expect deck.deck_at(0).0 == left and deck.deck_at(42).0 == right
 }
 
+test "Space wipes, and the runoff streaks the floor below" {
+  var player = Player.new()
+  player.press("  ", ticks: 10)
+  expect player.app.shift.wall.pane(0).is_clean() and player.screen().contains("●")
+  expect not player.screen().contains(scene.streak)
+  for _ in 0..300 { player.app.shift.tick() }
+  expect player.screen().contains(scene.streak)
+}
+
 test "the screen follows the platform down to the street" {
   var player = Player.new()
   for _ in 0..9 {

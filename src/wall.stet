@@ -1,0 +1,131 @@
+// All of the dirt, and the only code that moves it.
+import ./pane { Pane }
+import ./route { Step }
+import ./tower { PaneId, Spot, Tower }
+
+type Load = Size where it >= 1
+
+// `age` is how many ticks the drip has been at this spot.
+pub data Drip { spot: Spot, load: Load, age: Size = 0 }
+
+// Dirt that has come to rest.
+pub data Deposits { panes: List<Pane>, street: Size = 0 } where panes.size == tower.pane_count
+
+pub type Wall {
+  pub readonly deposits: Deposits,
+  pub readonly drips: List<Drip> = [],
+  pub readonly dirt_at_dawn: Int,
+}
+  // **Dirt is never made or lost.**
+  claim @deposits.total() + @drips.sum(drip => drip.load) == @dirt_at_dawn
+  claim every method { @dirt_at_dawn == old @dirt_at_dawn }
+
+spec fn Deposits.total(self) -> Int { @panes.sum(each => each.grime + each.runoff) + @street }
+
+spec fn load_of(drip: Drip?) -> Int {
+  if drip is some(running) { running.load } else { 0 }
+}
+
+// `grime` has an amount for each pane.
+pub fn Wall.new(grime: [Size]) -> Wall {
+  require grime.size == tower.pane_count
+
+  panes = grime.map(amount => Pane.new(amount))
+  Wall { deposits: Deposits { panes }, dirt_at_dawn: panes.sum(each => each.dirt()) }
+}
+
+pub fn Wall.pane(self, id: PaneId) -> Pane { @deposits.panes[id] }
+
+// A drip that's still running counts as on the glass.
+pub fn Wall.on_glass(self) -> Int {
+  claim result + @deposits.street == @dirt_at_dawn
+
+  @deposits.panes.sum(each => each.dirt()) + @drips.sum(drip => drip.load)
+}
+
+// Wipes the pane that's in reach from this spot. What comes off lands on the ledge below, as a
+// drip.
+pub fn Wall.wipe(edit self, hand: Spot) {
+  require hand.nearest_pane() is not none
+
+  claim every id in 0..tower.pane_count {
+    before = (old self).pane(id)
+    if hand.nearest_pane() == some(id) {
+      @pane(id).dirt() == max(before.dirt() - pane.wipe_strength, 0)
+    } else {
+      @pane(id) == before
+    }
+  }
+
+  claim @deposits.street == old @deposits.street
+
+  id = hand.nearest_pane() else never
+  load = @deposits.panes[id].wipe()
+
+  // The squeegee pushes running drips off too, or one would finish crossing and leave no streak.
+  for edit drip in @drips {
+    if drip.spot.pane() == some(id) { drip = Drip { spot: drip.spot.on_ledge(), load: drip.load } }
+  }
+
+  if load > 0 { @drips.push(Drip { spot: hand.on_ledge(), load }) }
+}
+
+// How many ticks a drip stays at a spot. It creeps along a ledge, and swells at a gap before it
+// falls, which gives the player time to answer.
+table ticks_at_spot(is_ledge: Bool, step: Step) -> Size {
+  false | _     => 6
+  true  | :down => 40
+  true  | _     => 10
+}
+
+// Moves a drip to its next spot. Returns what's left of it, if any.
+fn Deposits.advance(edit self, drip: Drip, shape: Tower) -> Drip? {
+  claim @total() + load_of(result) == old @total() + drip.load
+  claim if result is some(moved) { some(moved.spot) == route.next_spot(shape, drip.spot) }
+
+  // **It dirties each pane that it crosses,** by one unit as it gets there, and no other pane.
+  claim every id in 0..tower.pane_count {
+    if route.next_spot(shape, drip.spot) is some(next)
+        and next.pane() == some(id)
+        and drip.spot.pane() != some(id) {
+      @panes[id].dirt() == (old @panes)[id].dirt() + 1 and @panes[id].streaks[next.lane()]
+    } else {
+      @panes[id] == (old @panes)[id]
+    }
+  }
+
+  next = route.next_spot(shape, drip.spot) else {
+    @street += drip.load
+    return none
+  }
+
+  if tower.is_ledge(drip.spot.row) and next.pane() is some(id) {
+    @panes[id].stain(next.lane())
+    return Drip { spot: next, load: try Load.of(drip.load - 1) }
+  }
+
+  Drip { spot: next, load: drip.load }
+}
+
+fn Deposits.run(edit self, drip: Drip, shape: Tower) -> Drip? {
+  claim @total() + load_of(result) == old @total() + drip.load
+
+  step = route.step_from(shape, drip.spot)
+  if drip.age + 1 < ticks_at_spot(tower.is_ledge(drip.spot.row), step) {
+    return Drip { ..drip, age: drip.age + 1 }
+  }
+
+  @advance(drip, shape)
+}
+
+pub fn Wall.tick(edit self, shape: Tower) {
+  var running = List<Drip>()
+  for at, drip in @drips {
+    invariant @deposits.total() + running.sum(each => each.load)
+      == old @deposits.total() + @drips[..at].sum(each => each.load)
+
+    if @deposits.run(drip, shape) is some(moved) { running.push(moved) }
+  }
+
+  @drips = running
+}

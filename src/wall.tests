@@ -1,0 +1,80 @@
+// A tower whose ledges all have their gaps at the same columns.
+fn with_gaps(take gaps: List<tower.Column>) -> Tower {
+  Tower { gaps: List.filled(tower.floors, gaps) }
+}
+
+// A wall that's clean, apart from one pane.
+fn dirty_at(id: PaneId, grime: Size) -> Wall {
+  Wall.new(List.filled_by(tower.pane_count, each => if each == id { grime } else { Size(0) }))
+}
+
+fn Wall.run(edit self, shape: Tower, ticks: Int = 3000) {
+  for _ in 0..ticks { @tick(shape) }
+}
+
+// Each pane that has dirt, and how much.
+fn Wall.dirty(self) -> List<(Int, Int)> {
+  var found = List<(Int, Int)>()
+  for id, glass in @deposits.panes {
+    if not glass.is_clean() { found.push((id, glass.dirt())) }
+  }
+
+  found
+}
+
+const first_pane = Spot { column: 3, row: 1 }
+
+test "a wipe puts up to three units on the ledge below" {
+  var wall = dirty_at(0, 5)
+  for _ in 0..3 { wall.wipe(first_pane) }
+  ledge = Spot { column: 3, row: 2 }
+  expect wall.drips == [Drip { spot: ledge, load: 3 }, Drip { spot: ledge, load: 2 }]
+  expect wall.dirty() == [] and wall.on_glass() == 5
+}
+
+test "a drip leaves a unit on each pane under the gaps, until it runs out" {
+  var wall = dirty_at(0, 3)
+  wall.wipe(first_pane)
+  wall.run(with_gaps([8, 30]))
+  expect wall.dirty() == [(8, 1), (15, 1), (22, 1)] and wall.drips.is_empty()
+  expect wall.pane(15).streaks == [false, true, false, false, false]
+}
+
+test "a drip zigzags where the gaps don't line up" {
+  var wall = dirty_at(0, 3), shape = with_gaps([8])
+  shape.gaps[1] = [40]
+  wall.wipe(first_pane)
+  wall.run(shape)
+  expect wall.dirty() == [(8, 1), (20, 1), (22, 1)]
+}
+
+test "a drip that runs down an upright crosses no pane" {
+  var wall = dirty_at(0, 3)
+  wall.wipe(first_pane)
+  wall.run(with_gaps([6]))
+  expect wall.dirty() == [] and wall.deposits.street == 3 and wall.on_glass() == 0
+}
+
+test "what's left at the bottom lands on the street" {
+  var wall = dirty_at(56, 3)
+  wall.wipe(tower.corner(56))
+  wall.run(with_gaps([3]))
+  expect wall.dirty() == [(63, 1)] and wall.deposits.street == 2
+}
+
+test "a drip with no way down waits" {
+  var wall = dirty_at(0, 3)
+  wall.wipe(first_pane)
+  wall.run(with_gaps([]))
+  expect wall.drips.map(drip => drip.spot) == [Spot { column: 3, row: 2 }]
+}
+
+test "wiping a pane while a drip is on it pushes the drip to the ledge" {
+  var wall = dirty_at(0, 3)
+  wall.wipe(first_pane)
+  wall.run(with_gaps([3]), ticks: 40)
+  expect wall.drips[0].spot.pane() == 7
+  wall.wipe(tower.corner(7))
+  expect wall.dirty() == []
+    and wall.drips.map(drip => (drip.spot.row, Int(drip.load))) == [(5, 2), (5, 1)]
+}
