@@ -28,6 +28,9 @@ const left_stop = 3 * parts_per_column
 const right_stop = (tower.width - 4) * parts_per_column
 const acceleration = 2
 
+// A bucket that hits a stop this fast slops over. It takes a slope of three rows to get there.
+const slop_speed = 16
+
 type Position = Int where left_stop <= it <= right_stop
 type Speed = Int where -26 <= it <= 26
 
@@ -98,16 +101,19 @@ fn Slider.slid(self, wanted: Speed) -> Slider {
   Slider { position, speed: if position == @position + speed { speed } else { 0 } }
 }
 
-pub fn Platform.tick(edit self) {
+// Returns whether the bucket has slammed into a stop.
+pub fn Platform.tick(edit self) -> Bool {
   // An end that has no orders stays where it is.
   claim if (old @left).depth == (old @left).goal { @left == old @left }
   claim if (old @right).depth == (old @right).goal { @right == old @right }
 
   slope = @tilt()
   (washer_speed, bucket_speed) = top_speeds(slope.abs())
+  was_speeding = @bucket.speed.abs() >= slop_speed
   @washer = @washer.slid(washer_speed * slope.sign())
   @bucket = @bucket.slid(bucket_speed * slope.sign())
   (@left, @right) = (@left.turned(), @right.turned())
+  was_speeding and @bucket.speed == 0
 }
 
 pub fn Slider.column(self) -> Column { (@position + parts_per_column / 2) / parts_per_column }
@@ -124,7 +130,9 @@ pub fn Platform.hand(self) -> Spot {
   Spot { column: @washer.column(), row: @deck_at(@washer.column()).0 - 1 }
 }
 
-// The middle of the bucket's mouth. On the lowest floor, that's a row below the tower's last.
-pub fn Platform.mouth(self) -> (Column, Int) {
-  (@bucket.column(), @deck_at(@bucket.column()).0 + 1)
+// The middle of the bucket's mouth. On the lowest floor, that can be a row below the tower's last.
+pub data Mouth { column: Column, row: Int }
+
+pub fn Platform.mouth(self) -> Mouth {
+  Mouth { column: @bucket.column(), row: @deck_at(@bucket.column()).0 + 1 }
 }

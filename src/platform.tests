@@ -1,5 +1,5 @@
 fn Platform.run(edit self, ticks: Int) {
-  for _ in 0..ticks { @tick() }
+  for _ in 0..ticks { _ = @tick() }
 }
 
 fn Platform.end_rows(self) -> (Int, Int) { (@deck_at(0).0, @deck_at(tower.width - 1).0) }
@@ -40,7 +40,7 @@ test "the platform stops at the roof and at the street, and keeps its tilt" {
   for (direction, ends) in [(Direction.up, (1, 2)), (Direction.down, (28, 29))] {
     for _ in 0..200 {
       platform.crank(:both, direction)
-      platform.tick()
+      _ = platform.tick()
     }
 
     expect platform.end_rows() == ends
@@ -81,4 +81,14 @@ test "leveling the deck stops the slide within two columns" {
   platform.run(100)
   expect platform.washer.speed == 0 and platform.bucket.speed == 0
   expect platform.washer.column() - column <= 2
+}
+
+test "the bucket slams into its stop once on a slope of three rows, and not on a gentler one" {
+  rows = each(1, 2, 3)
+  var platform = tilted(rows), slams = 0
+  for _ in 0..200 {
+    if platform.tick() { slams += 1 }
+  }
+
+  expect platform.bucket.column() == 39 and slams == if rows == 3 { 1 } else { 0 }
 }

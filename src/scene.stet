@@ -2,7 +2,7 @@
 import ./canvas { Canvas }
 import ./palette
 import ./pane { Pane }
-import ./platform { Platform }
+import ./platform { Mouth, Platform }
 import ./route
 import ./shift { Shift }
 import ./tower { Spot, Tower }
@@ -126,9 +126,13 @@ fn paint_platform(edit canvas: Canvas, shape: Tower, deck: Platform) {
     if tower.is_ledge(row) and shape.gaps_below(row).has(column) { continue }
     canvas.paint(column, row, ["▀", "━", "▄"][third], palette.deck)
   }
+}
 
-  (middle, level) = deck.mouth()
-  canvas.paint(middle - 2, level, `\___/`, palette.text, palette.bucket)
+fn paint_bucket(edit canvas: Canvas, mouth: Mouth, dirt: Size) {
+  canvas.paint(mouth.column - 2, mouth.row, `\___/`, palette.text, palette.bucket)
+  if dirt > 0 {
+    canvas.paint(mouth.column - 1, mouth.row, "≈≈≈", palette.drip)
+  }
 }
 
 // Brackets show which pane a wipe would clean, since a tilted deck can straddle two floors.
@@ -162,6 +166,7 @@ pub fn paint(work: Shift, columns: Size, rows: Size) -> Canvas {
   paint_face(edit canvas, work.tower, work.wall)
   paint_puddle(edit canvas, work.wall.deposits.street, tower.height)
   paint_platform(edit canvas, work.tower, work.platform)
+  paint_bucket(edit canvas, work.platform.mouth(), work.wall.deposits.bucket)
   paint_washer(edit canvas, work)
   for drip in work.wall.drips { paint_drip(edit canvas, drip, drip.spot.row) }
   canvas

@@ -1,7 +1,7 @@
 // One morning's work on one tower. It goes forward a tick at a time, and never reads a clock.
 import random
 import ./platform { Direction, Platform, Winches }
-import ./tower { PaneId, Tower }
+import ./tower { PaneId, Spot, Tower }
 import ./wall { Wall }
 
 pub const ticks_per_second = 20
@@ -43,8 +43,13 @@ pub fn Shift.wipe(edit self) {
 }
 
 pub fn Shift.tick(edit self) {
-  @platform.tick()
-  @wall.tick(@tower)
+  has_slammed = @platform.tick()
+  mouth = @platform.mouth()
+  if has_slammed {
+    @wall.slop(Spot { column: mouth.column, row: mouth.row - 1 })
+  }
+
+  @wall.tick(@tower, mouth)
   if @stroke > 0 { @stroke -= 1 }
   if @has_wipe_waiting { @wipe() }
 }

@@ -1,7 +1,10 @@
 // All of the dirt, and the only code that moves it.
 import ./pane { Pane }
+import ./platform { Mouth }
 import ./route { Step }
 import ./tower { PaneId, Spot, Tower }
+
+const max_slop = 6
 
 type Load = Size where it >= 1
 
@@ -9,7 +12,8 @@ type Load = Size where it >= 1
 pub data Drip { spot: Spot, load: Load, age: Size = 0 }
 
 // Dirt that has come to rest.
-pub data Deposits { panes: List<Pane>, street: Size = 0 } where panes.size == tower.pane_count
+pub data Deposits { panes: List<Pane>, bucket: Size = 0, street: Size = 0 }
+  where panes.size == tower.pane_count
 
 pub type Wall {
   pub readonly deposits: Deposits,
@@ -20,7 +24,9 @@ pub type Wall {
   claim @deposits.total() + @drips.sum(drip => drip.load) == @dirt_at_dawn
   claim every method { @dirt_at_dawn == old @dirt_at_dawn }
 
-spec fn Deposits.total(self) -> Int { @panes.sum(each => each.grime + each.runoff) + @street }
+spec fn Deposits.total(self) -> Int {
+  @panes.sum(each => each.grime + each.runoff) + @bucket + @street
+}
 
 spec fn load_of(drip: Drip?) -> Int {
   if drip is some(running) { running.load } else { 0 }
@@ -38,7 +44,7 @@ pub fn Wall.pane(self, id: PaneId) -> Pane { @deposits.panes[id] }
 
 // A drip that's still running counts as on the glass.
 pub fn Wall.on_glass(self) -> Int {
-  claim result + @deposits.street == @dirt_at_dawn
+  claim result + @deposits.bucket + @deposits.street == @dirt_at_dawn
 
   @deposits.panes.sum(each => each.dirt()) + @drips.sum(drip => drip.load)
 }
@@ -57,7 +63,7 @@ pub fn Wall.wipe(edit self, hand: Spot) {
     }
   }
 
-  claim @deposits.street == old @deposits.street
+  claim @deposits.bucket == old @deposits.bucket and @deposits.street == old @deposits.street
 
   id = hand.nearest_pane() else never
   load = @deposits.panes[id].wipe()
@@ -107,25 +113,82 @@ fn Deposits.advance(edit self, drip: Drip, shape: Tower) -> Drip? {
   Drip { spot: next, load: drip.load }
 }
 
-fn Deposits.run(edit self, drip: Drip, shape: Tower) -> Drip? {
-  claim @total() + load_of(result) == old @total() + drip.load
-
-  step = route.step_from(shape, drip.spot)
-  if drip.age + 1 < ticks_at_spot(tower.is_ledge(drip.spot.row), step) {
-    return Drip { ..drip, age: drip.age + 1 }
-  }
-
-  @advance(drip, shape)
+// The bucket is five columns wide, and takes a drip that's hanging or falling up to two rows above
+// its mouth. So from any height at which the washer reaches a floor, it can serve that floor's
+// gaps.
+fn is_caught(drip: Drip, shape: Tower, mouth: Mouth) -> Bool {
+  route.step_from(shape, drip.spot) == :down
+    and (drip.spot.column - mouth.column).abs() <= 2
+    and 0 <= mouth.row - drip.spot.row <= 2
 }
 
-pub fn Wall.tick(edit self, shape: Tower) {
+fn is_due_to_move(drip: Drip, shape: Tower) -> Bool {
+  drip.age + 1 >= ticks_at_spot(tower.is_ledge(drip.spot.row), route.step_from(shape, drip.spot))
+}
+
+// Whether the drip runs onto this pane in the coming tick.
+spec fn runs_onto(id: Int, drip: Drip, shape: Tower, mouth: Mouth) -> Bool {
+  not is_caught(drip, shape, mouth)
+    and is_due_to_move(drip, shape)
+    and route.next_spot(shape, drip.spot) is some(next)
+    and next.pane() is some(entered)
+    and entered == id
+    and drip.spot.pane() != some(entered)
+}
+
+fn Deposits.run(edit self, drip: Drip, shape: Tower, mouth: Mouth) -> Drip? {
+  claim @total() + load_of(result) == old @total() + drip.load
+  claim @bucket == old @bucket + if is_caught(drip, shape, mouth) { drip.load } else { 0 }
+  claim if result is some(moved) {
+    moved.spot == drip.spot or some(moved.spot) == route.next_spot(shape, drip.spot)
+  }
+
+  claim every id in 0..tower.pane_count {
+    @panes[id].dirt()
+      == (old @panes)[id].dirt() + if runs_onto(id, drip, shape, mouth) { 1 } else { 0 }
+  }
+
+  if is_caught(drip, shape, mouth) {
+    @bucket += drip.load
+    return none
+  }
+
+  if is_due_to_move(drip, shape) {
+    @advance(drip, shape)
+  } else {
+    Drip { ..drip, age: drip.age + 1 }
+  }
+}
+
+pub fn Wall.tick(edit self, shape: Tower, mouth: Mouth) {
+  // **Only drips spoil a pane,** and each one that runs onto it does.
+  claim every id in 0..tower.pane_count {
+    @pane(id).dirt()
+      == (old self).pane(id).dirt() + (old @drips).count(drip => runs_onto(id, drip, shape, mouth))
+  }
+
   var running = List<Drip>()
   for at, drip in @drips {
     invariant @deposits.total() + running.sum(each => each.load)
       == old @deposits.total() + @drips[..at].sum(each => each.load)
+    invariant every id in 0..tower.pane_count {
+      @deposits.panes[id].dirt()
+        == (old @deposits).panes[id].dirt()
+          + @drips[..at].count(each => runs_onto(id, each, shape, mouth))
+    }
 
-    if @deposits.run(drip, shape) is some(moved) { running.push(moved) }
+    if @deposits.run(drip, shape, mouth) is some(moved) { running.push(moved) }
   }
 
   @drips = running
+}
+
+// Tips some of the bucket's dirt out, onto the ledge of this spot's floor.
+pub fn Wall.slop(edit self, spot: Spot) {
+  claim @deposits.bucket == max(old @deposits.bucket - max_slop, 0)
+  claim @deposits.panes == old @deposits.panes
+
+  load = Load.of(min(@deposits.bucket, max_slop)) else return
+  @deposits.bucket -= load
+  @drips.push(Drip { spot: spot.on_ledge(), load })
 }

@@ -8,8 +8,10 @@ fn dirty_at(id: PaneId, grime: Size) -> Wall {
   Wall.new(List.filled_by(tower.pane_count, each => if each == id { grime } else { Size(0) }))
 }
 
-fn Wall.run(edit self, shape: Tower, ticks: Int = 3000) {
-  for _ in 0..ticks { @tick(shape) }
+const out_of_the_way = Mouth { column: 39, row: 2 }
+
+fn Wall.run(edit self, shape: Tower, ticks: Int = 3000, mouth: Mouth = out_of_the_way) {
+  for _ in 0..ticks { @tick(shape, mouth) }
 }
 
 // Each pane that has dirt, and how much.
@@ -77,4 +79,34 @@ test "wiping a pane while a drip is on it pushes the drip to the ledge" {
   wall.wipe(tower.corner(7))
   expect wall.dirty() == []
     and wall.drips.map(drip => (drip.spot.row, Int(drip.load))) == [(5, 2), (5, 1)]
+}
+
+// The wall after a drip of three units has run from the first pane, through gaps at column 8.
+fn after_passing(column: tower.Column, row: Int) -> Wall {
+  var wall = dirty_at(0, 3)
+  wall.wipe(first_pane)
+  wall.run(with_gaps([8]), mouth: Mouth { column, row })
+  wall
+}
+
+test "a bucket under the gap catches the whole drip, and the pane below stays clean" {
+  wall = after_passing(each(6, 8, 10), each(2, 3, 4))
+  expect wall.deposits.bucket == 3 and wall.dirty() == []
+}
+
+test "a bucket that's too far to one side catches nothing, even as the drip creeps past" {
+  wall = after_passing(each(5, 11), 3)
+  expect wall.deposits.bucket == 0 and wall.dirty().size == 3
+}
+
+test "a bucket that's a floor too low catches only what's left" {
+  wall = after_passing(8, 6)
+  expect wall.deposits.bucket == 2 and wall.dirty() == [(8, 1)]
+}
+
+test "what slops out of the bucket is a drip again" {
+  var wall = after_passing(8, 3)
+  for _ in 0..2 { wall.slop(Spot { column: 39, row: 3 }) }
+  expect wall.deposits.bucket == 0
+  expect wall.drips == [Drip { spot: Spot { column: 39, row: 5 }, load: 3 }]
 }
