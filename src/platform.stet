@@ -118,11 +118,12 @@ pub fn Platform.tick(edit self) -> Bool {
 
 pub fn Slider.column(self) -> Column { (@position + parts_per_column / 2) / parts_per_column }
 
-// Returns the row that the deck is in at this column, and which third of that row, from the top.
-pub fn Platform.deck_at(self, column: Column) -> (Row, Int) {
+// Returns the row that the deck is in at this column, and whether it's in that row's lower half.
+pub fn Platform.deck_at(self, column: Column) -> (Row, Bool) {
   span = tower.width - 1
-  depth = (@left.depth * (span - column) + @right.depth * column + span / 2) / span
-  ((depth + 1) / steps_per_row, (depth + 1) % steps_per_row)
+  weighted_depth = @left.depth * (span - column) + @right.depth * column
+  half_rows = (2 * weighted_depth + span * steps_per_row / 2) / (span * steps_per_row)
+  (half_rows / 2, half_rows % 2 == 1)
 }
 
 // Where the washer's squeegee is.
