@@ -15,6 +15,7 @@ pub const deck: Color = :rgb(255, 225, 60)
 pub const overalls: Color = :rgb(200, 30, 45)
 pub const skin: Color = :rgb(255, 225, 190)
 pub const bucket: Color = :rgb(0, 125, 85)
+pub const alarm: Color = :rgb(235, 70, 60)
 pub const skyline: Color = :rgb(38, 38, 62)
 pub const lamp: Color = :rgb(215, 175, 95)
 pub const pavement: Color = :rgb(88, 88, 92)
@@ -36,8 +37,10 @@ fn between(from: Int, to: Int, part: Int, whole: Int) -> u8 {
   u8(from + (to - from) * part / whole)
 }
 
-// `depth` goes from 0 overhead to 100 at the horizon.
-pub fn sky(depth: Int) -> Color {
-  (red, green, blue) = blend((18, 20, 60), (190, 95, 95), depth, 100)
+// `depth` goes from 0 overhead to 100 at the horizon, and `daylight` from 0 at dawn to 100.
+pub fn sky(depth: Int, daylight: Int) -> Color {
+  overhead = blend((18, 20, 60), (45, 105, 195), daylight, 100)
+  horizon = blend((190, 95, 95), (250, 215, 165), daylight, 100)
+  (red, green, blue) = blend(overhead, horizon, depth, 100)
   :rgb(red, green, blue)
 }

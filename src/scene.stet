@@ -13,9 +13,10 @@ pub const top = -4
 pub const bottom = tower.height + 2
 
 // Paints the sky, the lower buildings behind the tower, and the street, which is at row `ground`.
-pub fn paint_city(edit canvas: Canvas, ground: Int) {
+pub fn paint_city(edit canvas: Canvas, ground: Int, now: Int) {
+  daylight = now * 100 / shift.deadline
   for row in canvas.top..ground {
-    canvas.fill_row(row, palette.sky((max(row - top, 0) * 100) / (ground - top)))
+    canvas.fill_row(row, palette.sky((max(row - top, 0) * 100) / (ground - top), daylight))
   }
 
   for column in canvas.left..canvas.left + canvas.columns {
@@ -161,7 +162,7 @@ fn camera_top(deck: Platform, rows: Size) -> Int {
 pub fn paint(work: Shift, columns: Size, rows: Size) -> Canvas {
   var canvas =
     Canvas.new((tower.width - columns) / 2, camera_top(work.platform, rows), columns, rows)
-  paint_city(edit canvas, tower.height)
+  paint_city(edit canvas, tower.height, work.now)
   paint_roof(edit canvas)
   paint_face(edit canvas, work.tower, work.wall)
   paint_puddle(edit canvas, work.wall.deposits.street, tower.height)

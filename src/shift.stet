@@ -6,6 +6,7 @@ import ./wall { Wall }
 
 pub const ticks_per_second = 20
 pub const ticks_per_wipe = 10
+pub const deadline = 240 * ticks_per_second
 
 // A tower's number is the seed of all that's random about it.
 pub type Shift {
@@ -13,10 +14,16 @@ pub type Shift {
   pub readonly tower: Tower,
   pub readonly platform: Platform,
   pub readonly wall: Wall,
+  pub readonly now: Size = 0,
   // The ticks until the washer's arm is free, and whether he's been told to wipe again then.
   pub readonly stroke: Size = 0,
   has_wipe_waiting: Bool = false,
 }
+  claim @now <= deadline
+  // **Nothing changes after the deadline.**
+  claim every method {
+    if old @now == deadline { identical(self, old self) }
+  }
 
 pub fn Shift.new(number: u32) -> Shift {
   var rng = random.new(number)
@@ -25,8 +32,20 @@ pub fn Shift.new(number: u32) -> Shift {
   Shift { number, tower: shape, platform: Platform.new(tower.pane_height), wall: Wall.new(grime) }
 }
 
+pub fn Shift.is_over(self) -> Bool { @now == deadline }
+
+pub fn Shift.score(self) -> Int? {
+  // **Only panes that are clean at the deadline score,** one point each.
+  claim (result is none) == (@now < deadline)
+  claim if result is some(points) {
+    points == @wall.deposits.panes.count(glass => glass.grime == 0 and not glass.streaks.has(true))
+  }
+
+  if @is_over() { @wall.clean_panes() } else { none }
+}
+
 pub fn Shift.crank(edit self, winches: Winches, direction: Direction) {
-  @platform.crank(winches, direction)
+  if not @is_over() { @platform.crank(winches, direction) }
 }
 
 // The pane that the washer is at.
@@ -36,6 +55,7 @@ pub fn Shift.target(self) -> PaneId {
 
 // A wipe that's asked for during another is made when that one ends, so quick taps aren't lost.
 pub fn Shift.wipe(edit self) {
+  if @is_over() { return }
   @has_wipe_waiting = @stroke > 0
   if @stroke > 0 or @wall.pane(@target()).is_clean() { return }
   @wall.wipe(@platform.hand())
@@ -43,6 +63,9 @@ pub fn Shift.wipe(edit self) {
 }
 
 pub fn Shift.tick(edit self) {
+  claim @now == min(old @now + 1, deadline)
+
+  if @is_over() { return }
   has_slammed = @platform.tick()
   mouth = @platform.mouth()
   if has_slammed {
@@ -52,4 +75,5 @@ pub fn Shift.tick(edit self) {
   @wall.tick(@tower, mouth)
   if @stroke > 0 { @stroke -= 1 }
   if @has_wipe_waiting { @wipe() }
+  @now += 1
 }

@@ -4,6 +4,7 @@ import ./app { App }
 import ./platform { Direction, Winches }
 import ./scene
 import ./shift
+import ./sidebar
 
 const tick = 1s / shift.ticks_per_second
 
@@ -28,9 +29,15 @@ pub fn show(edit app: App) {
   if ui.is_pressed(:char(' ')) { app.shift.wipe() }
   if is_typed('q') { ui.quit() }
   if ui.every("tick", tick) { app.shift.tick() }
-  ui.canvas(
-    (edit frame) => scene.paint(app.shift, frame.columns, frame.rows).show(edit frame, 0, 0)
-  )
+  ui.row(height: :fill, () => {
+    ui.canvas((edit frame) => {
+      scene.paint(app.shift, frame.columns, frame.rows).show(edit frame, 0, 0)
+    })
+
+    sidebar.show(app.shift)
+  })
+
+  if app.shift.score() is some(points) { ui.label("The offices are open. You score {points}.") }
 }
 
 // Caps Lock is next to the left winch's keys, so capitals work too.

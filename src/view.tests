@@ -12,6 +12,11 @@ fn Player.screen(edit self) -> Text {
   @session.render((edit provider) => with ui.View = edit provider { show(edit @app) }).text()
 }
 
+// Whether the screen has these words, however far apart they're spaced.
+fn Player.shows(edit self, words: Str) -> Bool {
+  @screen().words().list().join(" ").contains(words)
+}
+
 // Types the keys, and then lets this many ticks go by.
 fn Player.press(edit self, keys: Str, ticks: Int = 0) {
   @session.send_keys(keys)
@@ -54,6 +59,16 @@ test "Space wipes, and the runoff streaks the floor below" {
   expect not player.screen().contains(scene.streak)
   for _ in 0..300 { player.app.shift.tick() }
   expect player.screen().contains(scene.streak)
+}
+
+test "the sidebar has the time, the clean panes and the dirt" {
+  var player = Player.new()
+  dirt = player.app.shift.wall.on_glass()
+  expect player.shows("5:00 am 240 s left") and player.shows("Clean panes 0 of 70")
+  expect player.shows("Dirt on the glass {dirt}") and player.shows("Tilt level")
+  player.press("  k", ticks: 20)
+  expect player.shows("5:01 am 239 s left") and player.shows("Clean panes 1 of 70")
+  expect player.shows("► ▇▇ ░░") and player.shows("Tilt ► bucket rolls")
 }
 
 test "the screen follows the platform down to the street" {

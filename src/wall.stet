@@ -42,6 +42,8 @@ pub fn Wall.new(grime: [Size]) -> Wall {
 
 pub fn Wall.pane(self, id: PaneId) -> Pane { @deposits.panes[id] }
 
+pub fn Wall.clean_panes(self) -> Int { @deposits.panes.count(each => each.is_clean()) }
+
 // A drip that's still running counts as on the glass.
 pub fn Wall.on_glass(self) -> Int {
   claim result + @deposits.bucket + @deposits.street == @dirt_at_dawn

@@ -1,0 +1,62 @@
+fn Shift.run(edit self, ticks: Int) {
+  for _ in 0..ticks { @tick() }
+}
+
+test "there's no score until the deadline, four minutes in" {
+  var work = Shift.new(1)
+  work.run(4 * 60 * 20 - 1)
+  expect work.score() is none
+  work.tick()
+  expect work.score() == 0
+}
+
+test "a tower's number decides its gaps and its dirt" {
+  expect Shift.new(1).tower == Shift.new(1).tower and Shift.new(1).wall == Shift.new(1).wall
+  expect Shift.new(1).tower != Shift.new(2).tower and Shift.new(1).wall != Shift.new(2).wall
+}
+
+test "a wipe during a stroke is made when the stroke ends, and only one is kept" {
+  var work = Shift { ..Shift.new(1), wall: Wall.new(List.filled(tower.pane_count, Size(12))) }
+  for _ in 0..3 { work.wipe() }
+  work.run(ticks_per_wipe - 1)
+  expect work.wall.pane(0).dirt() == 9
+  work.tick()
+  expect work.wall.pane(0).dirt() == 6
+  work.run(100)
+  expect work.wall.pane(0).dirt() == 6
+}
+
+test "a clean pane that runoff spoils before the deadline doesn't score" {
+  grime = List.filled_by(tower.pane_count, id => Size(if id == 0 { 2 } else { 0 }))
+  shape = Tower { gaps: List.filled(tower.floors, [3]) }
+  var early = Shift { ..Shift.new(1), tower: shape, wall: Wall.new(grime) }
+  var late = copy early
+  early.wipe()
+  early.run(deadline)
+  expect early.score() == 68
+
+  // This drip is still on the ledge when the offices open.
+  late.run(deadline - 1)
+  late.wipe()
+  late.run(1000)
+  expect late.score() == 70
+}
+
+type Move = crank(Winches, Direction) | wipe | wait(u8)
+
+test "whatever the player does, the three amounts add up to the dirt at dawn" (
+  number: u32,
+  moves: List<Move>,
+) {
+  var work = Shift.new(number)
+  at_dawn = work.wall.on_glass()
+  for move in moves {
+    match move {
+      :crank(winches, direction) => work.crank(winches, direction)
+      :wipe => work.wipe()
+      :wait(ticks) => work.run(ticks)
+    }
+
+    expect work.wall.on_glass() + work.wall.deposits.bucket + work.wall.deposits.street == at_dawn
+  }
+}
