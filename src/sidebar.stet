@@ -54,7 +54,7 @@ fn map_cell(glass: Pane) -> Run {
     return Run { text: "!! ", style: Style { color: palette.drip } }
   }
 
-  Run { text: "░░ ", style: Style { color: palette.grime } }
+  Run { text: ":: ", style: Style { color: palette.grime } }
 }
 
 // The map shows a pane that's been spoiled out of sight.

@@ -1,12 +1,17 @@
 // What the screen shows, and what each key does.
 import extra/term_ui as ui
+import extra/tui { Run, Style }
 import ./app { App }
+import ./palette
 import ./platform { Direction, Winches }
 import ./scene
-import ./shift
+import ./shift { Shift }
 import ./sidebar
 
 const tick = 1s / shift.ticks_per_second
+const min_columns = 72
+const min_rows = 22
+const max_columns = 110
 
 const winch_keys: List<(Char, Winches, Direction)> = [
   ('w', :left, :up),
@@ -17,9 +22,38 @@ const winch_keys: List<(Char, Winches, Direction)> = [
   ('g', :both, :down),
 ]
 
+const key_style = Style { color: palette.drip, bold: true }
+
 // This runs again after every key or timer, so change the state only inside a handler, such as
 // `if ui.is_pressed(…)` or `if ui.every(…)`.
 pub fn show(edit app: App) {
+  ui.with_size((columns, rows) => {
+    if columns < min_columns or rows < min_rows { return ask_for_room() }
+    match app.stage() {
+      :briefing => {
+        workplace(app.shift)
+        briefing(edit app)
+      }
+      :working => {
+        handle_work(edit app)
+        workplace(app.shift)
+      }
+      :paused => {
+        workplace(app.shift)
+        pause_menu(edit app)
+      }
+      :finished => results(edit app)
+    }
+  })
+}
+
+// The game's timer isn't running meanwhile, so the player loses no time.
+fn ask_for_room() {
+  ui.text("Make the terminal at least {min_columns} by {min_rows} to play, or press Q to quit.")
+  if is_typed('q') { ui.quit() }
+}
+
+fn handle_work(edit app: App) {
   for (letter, winches, direction) in winch_keys {
     if is_typed(letter) { app.shift.crank(winches, direction) }
   }
@@ -27,17 +61,83 @@ pub fn show(edit app: App) {
   if ui.is_pressed(:up) { app.shift.crank(:right, :up) }
   if ui.is_pressed(:down) { app.shift.crank(:right, :down) }
   if ui.is_pressed(:char(' ')) { app.shift.wipe() }
-  if is_typed('q') { ui.quit() }
+
+  // Q is next to W, so it takes a second press to quit.
+  if is_typed('p') or is_typed('q') or ui.is_pressed(:escape) { app.pause() }
   if ui.every("tick", tick) { app.shift.tick() }
+}
+
+// Puts a picture and its sidebar side by side, in the middle of a wide screen.
+fn side_by_side(children: fn()) {
   ui.row(height: :fill, () => {
-    ui.canvas((edit frame) => {
-      scene.paint(app.shift, frame.columns, frame.rows).show(edit frame, 0, 0)
+    ui.spacer()
+    ui.row(width: :at_most(max_columns), height: :fill, children)
+    ui.spacer()
+  })
+}
+
+fn workplace(work: Shift) {
+  side_by_side(() => {
+    ui.canvas(width: :at_most(max_columns), (edit frame) => {
+      scene.paint(work, frame.columns, frame.rows).show(edit frame, 0, 0)
     })
 
-    sidebar.show(app.shift)
+    sidebar.show(work)
   })
 
+  key_line([
+    ("W/S", "left winch"),
+    ("I/K", "right winch"),
+    ("T/G", "both"),
+    ("Space", "wipe"),
+    ("P", "pause"),
+  ])
+}
+
+fn key_line(keys: [(Str, Str)]) {
+  var runs = List<Run>()
+  for (key, action) in keys {
+    runs.push(Run { text: " {key}", style: key_style })
+    runs.push(Run { text: " {action} " })
+  }
+
+  ui.styled_text(runs, wraps: false, align: :center)
+}
+
+fn briefing(edit app: App) {
+  ui.dialog("briefing", "Drips on the Tower", width: :fixed(min_columns), gap: 1, () => {
+    ui.text("The offices open at nine. Every pane that's clean then is a point.")
+    ui.text("""
+      W and S raise and lower the left end, and I and K the right.
+      Tilt by one row, and the bucket \\___/ rolls downhill.
+      Tilt by two, and you slide too. Space wipes the pane you're at.
+      """)
+    ui.text("""
+      Each wipe lets go a drip ●. It creeps along the ledge »»» to a
+      gap ▽, and streaks the panes below, unless the bucket is there.
+      """)
+    key_line([("Space", "start"), ("Q", "quit")])
+    if ui.is_pressed(:char(' ')) or ui.is_pressed(:enter) { app.resume() }
+    if is_typed('q') { ui.quit() }
+  })
+}
+
+fn pause_menu(edit app: App) {
+  ui.dialog("pause", "Paused", width: :fixed(58), () => {
+    key_line([("P", "go on"), ("F", "skip to nine"), ("R", "start again"), ("Q", "quit")])
+    if is_typed('p') or ui.is_pressed(:char(' ')) or ui.is_pressed(:escape) { app.resume() }
+    if is_typed('f') { app.knock_off() }
+    if is_typed('r') { app.retry() }
+    if is_typed('q') { ui.quit() }
+  })
+}
+
+fn results(edit app: App) {
+  workplace(app.shift)
   if app.shift.score() is some(points) { ui.label("The offices are open. You score {points}.") }
+  if is_typed('r') { app.retry() }
+  if is_typed('n') { app.next_tower() }
+  if is_typed('q') { ui.quit() }
 }
 
 // Caps Lock is next to the left winch's keys, so capitals work too.

@@ -2,9 +2,10 @@
 
 type Player { app: App, session: ui.Session }
 
+// A player who has just left the briefing.
 fn Player.new(size: (Int, Int) = (80, 24)) -> Player {
   var player = Player { app: App.new(1), session: ui.Session.new(size) }
-  _ = player.screen()
+  player.press(" ")
   player
 }
 
@@ -68,7 +69,7 @@ test "the sidebar has the time, the clean panes and the dirt" {
   expect player.shows("Dirt on the glass {dirt}") and player.shows("Tilt level")
   player.press("  k", ticks: 20)
   expect player.shows("5:01 am 239 s left") and player.shows("Clean panes 1 of 70")
-  expect player.shows("► ▇▇ ░░") and player.shows("Tilt ► bucket rolls")
+  expect player.shows("► ▇▇ ::") and player.shows("Tilt ► bucket rolls")
 }
 
 test "the screen follows the platform down to the street" {
@@ -83,4 +84,44 @@ test "the screen follows the platform down to the street" {
 
 test "a screen of any size can be drawn" (columns: u8, rows: u8) {
   _ = Player.new((Int(columns), Int(rows)))
+}
+
+test "the clock waits for the briefing" {
+  var player = Player { app: App.new(1), session: ui.Session.new((min_columns, min_rows)) }
+  player.press("s", ticks: 5)
+  expect player.shows("Space start") and player.app.shift.now == 0
+  player.press("\r", ticks: 5)
+  expect not player.shows("Space start") and player.app.shift.now == 5
+}
+
+test "nothing moves during a pause" {
+  var player = Player.new()
+  player.press(each("p", "q", "\x1b"))
+  before = player.app.shift
+  player.press("sk", ticks: 5)
+  expect player.shows("Paused") and player.app.shift == before and not player.session.has_quit()
+  player.press("p", ticks: 5)
+  expect player.app.shift.now == 5
+}
+
+test "a terminal that's too small stops the clock until it grows" {
+  var player = Player.new()
+  player.session.resize(each((71, 22), (72, 21)))
+  player.press("", ticks: 5)
+  expect player.shows("at least 72 by 22") and player.app.shift.now == 0
+  player.session.resize((72, 22))
+  player.press("", ticks: 5)
+  expect player.app.shift.now == 5
+}
+
+test "after the deadline, R plays the same tower and N the next" {
+  (key, number) = each(("r", 1), ("n", 2))
+  var player = Player.new()
+  player.press("  ", ticks: 10)
+  player.press("pf")
+  expect player.app.shift.score() == 1
+  player.press(" wsiktg")
+  expect player.app.stage() == :finished
+  player.press(key)
+  expect player.app.stage() == :briefing and player.app.shift == Shift.new(u32(number))
 }
