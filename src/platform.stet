@@ -101,13 +101,14 @@ fn Slider.slid(self, wanted: Speed) -> Slider {
   Slider { position, speed: if position == @position + speed { speed } else { 0 } }
 }
 
-// Returns whether the bucket has slammed into a stop.
-pub fn Platform.tick(edit self) -> Bool {
+// `push` is the wind's, as so many rows of tilt. Returns whether the bucket has slammed into a
+// stop.
+pub fn Platform.tick(edit self, push: Int = 0) -> Bool {
   // An end that has no orders stays where it is.
   claim if (old @left).depth == (old @left).goal { @left == old @left }
   claim if (old @right).depth == (old @right).goal { @right == old @right }
 
-  slope = @tilt()
+  slope = @tilt() + push
   (washer_speed, bucket_speed) = top_speeds(slope.abs())
   was_speeding = @bucket.speed.abs() >= slop_speed
   @washer = @washer.slid(washer_speed * slope.sign())

@@ -92,3 +92,12 @@ test "the bucket slams into its stop once on a slope of three rows, and not on a
 
   expect platform.bucket.column() == 39 and slams == if rows == 3 { 1 } else { 0 }
 }
+
+test "a gust slides the washer on a level deck, and leaning into it holds him still" {
+  (tilt, speed) = each((0, -6), (2, 0))
+  var platform = tilted(3)
+  platform.run(40)
+  for _ in tilt..3 { platform.crank(:right, :up) }
+  for _ in 0..30 { _ = platform.tick(push: -2) }
+  expect platform.washer.speed == speed
+}

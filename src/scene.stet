@@ -7,6 +7,7 @@ import ./route
 import ./shift { Shift }
 import ./tower { Spot, Tower }
 import ./wall { Drip, Wall }
+import ./wind { Wind }
 
 // The scene runs from the sky above the roof down to the road.
 pub const top = -4
@@ -153,6 +154,37 @@ fn paint_washer(edit canvas: Canvas, work: Shift) {
   }
 }
 
+// Wisps cross the sky while a gust is rising, and the tower too once it blows.
+fn paint_wind(edit canvas: Canvas, weather: Wind, now: Int) {
+  (heading, is_blowing) = match weather {
+    :calm => return
+    :rising(heading) => (heading, false)
+    :blowing(heading) => (heading, true)
+  }
+
+  drift = now * heading.push / if is_blowing { 1 } else { 2 }
+  for row in canvas.top..min(canvas.top + canvas.rows, tower.height) {
+    for column in canvas.left..canvas.left + canvas.columns {
+      is_wisp = (column - drift + row * row * 7).floor_mod(41) < 3
+      if is_wisp
+          and (not 0 <= column < tower.width
+            or is_blowing and not tower.is_ledge(row.floor_mod(tower.floor_height))) {
+        canvas.paint(column, row, "~", palette.text)
+      }
+    }
+  }
+
+  arrows = if heading == :left { "◄◄◄" } else { "►►►" }
+  banner = " {arrows} {if is_blowing { "GUST!" } else { "Gust coming" }} {arrows} "
+  canvas.paint(
+    (tower.width - banner.char_count()) / 2,
+    canvas.top,
+    banner,
+    palette.text,
+    palette.alarm,
+  )
+}
+
 // The first row to show. There's more to see below the platform, where the drips go.
 fn camera_top(deck: Platform, rows: Size) -> Int {
   wanted = deck.deck_at(tower.width / 2).0 - rows * 2 / 5
@@ -166,6 +198,7 @@ pub fn paint(work: Shift, columns: Size, rows: Size) -> Canvas {
   paint_roof(edit canvas)
   paint_face(edit canvas, work.tower, work.wall)
   paint_puddle(edit canvas, work.wall.deposits.street, tower.height)
+  paint_wind(edit canvas, work.wind(), work.now)
   paint_platform(edit canvas, work.tower, work.platform)
   paint_bucket(edit canvas, work.platform.mouth(), work.wall.deposits.bucket)
   paint_washer(edit canvas, work)

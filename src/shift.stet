@@ -3,6 +3,7 @@ import random
 import ./platform { Direction, Platform, Winches }
 import ./tower { PaneId, Spot, Tower }
 import ./wall { Wall }
+import ./wind { Gust, Wind }
 
 pub const ticks_per_second = 20
 pub const ticks_per_wipe = 10
@@ -14,6 +15,7 @@ pub type Shift {
   pub readonly tower: Tower,
   pub readonly platform: Platform,
   pub readonly wall: Wall,
+  gusts: List<Gust>,
   pub readonly now: Size = 0,
   // The ticks until the washer's arm is free, and whether he's been told to wipe again then.
   pub readonly stroke: Size = 0,
@@ -29,7 +31,13 @@ pub fn Shift.new(number: u32) -> Shift {
   var rng = random.new(number)
   shape = Tower.generate(edit rng)
   grime = List.filled_by(tower.pane_count, _ => Size(rng.between(2, 4)))
-  Shift { number, tower: shape, platform: Platform.new(tower.pane_height), wall: Wall.new(grime) }
+  Shift {
+    number,
+    tower: shape,
+    platform: Platform.new(tower.pane_height),
+    wall: Wall.new(grime),
+    gusts: wind.forecast(edit rng),
+  }
 }
 
 pub fn Shift.is_over(self) -> Bool { @now == deadline }
@@ -47,6 +55,8 @@ pub fn Shift.score(self) -> Int? {
 pub fn Shift.crank(edit self, winches: Winches, direction: Direction) {
   if not @is_over() { @platform.crank(winches, direction) }
 }
+
+pub fn Shift.wind(self) -> Wind { wind.at(@gusts, @now) }
 
 // The pane that the washer is at.
 pub fn Shift.target(self) -> PaneId {
@@ -66,7 +76,7 @@ pub fn Shift.tick(edit self) {
   claim @now == min(old @now + 1, deadline)
 
   if @is_over() { return }
-  has_slammed = @platform.tick()
+  has_slammed = @platform.tick(@wind().push())
   mouth = @platform.mouth()
   if has_slammed {
     @wall.slop(Spot { column: mouth.column, row: mouth.row - 1 })

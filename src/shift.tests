@@ -29,7 +29,7 @@ test "a wipe during a stroke is made when the stroke ends, and only one is kept"
 test "a clean pane that runoff spoils before the deadline doesn't score" {
   grime = List.filled_by(tower.pane_count, id => Size(if id == 0 { 2 } else { 0 }))
   shape = Tower { gaps: List.filled(tower.floors, [3]) }
-  var early = Shift { ..Shift.new(1), tower: shape, wall: Wall.new(grime) }
+  var early = Shift { ..Shift.new(1), tower: shape, wall: Wall.new(grime), gusts: [] }
   var late = copy early
   early.wipe()
   early.run(deadline)
@@ -40,6 +40,23 @@ test "a clean pane that runoff spoils before the deadline doesn't score" {
   late.wipe()
   late.run(1000)
   expect late.score() == 70
+}
+
+test "a gust from behind makes a rolling bucket slop" {
+  (starts, in_bucket) = each((1000, 3), (100, 0))
+  var work = Shift {
+    ..Shift.new(1),
+    tower: Tower { gaps: List.filled(tower.floors, [9]) },
+    wall: Wall.new(List.filled(tower.pane_count, Size(3))),
+    gusts: [Gust { starts, heading: :right }],
+  }
+
+  work.wipe()
+  work.run(80)
+  expect work.wall.deposits.bucket == 3
+  work.crank(:right, :down)
+  work.run(80)
+  expect work.wall.deposits.bucket == in_bucket
 }
 
 type Move = crank(Winches, Direction) | wipe | wait(u8)

@@ -125,3 +125,11 @@ test "after the deadline, R plays the same tower and N the next" {
   player.press(key)
   expect player.app.stage() == :briefing and player.app.shift == Shift.new(u32(number))
 }
+
+test "a gust is announced before it blows" {
+  var player = Player.new()
+  while player.app.shift.wind() == :calm { player.app.shift.tick() }
+  expect player.shows("Gust coming")
+  for _ in 0..60 { player.app.shift.tick() }
+  expect player.shows("GUST!")
+}
