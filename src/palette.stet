@@ -18,6 +18,7 @@ pub const bucket: Color = :rgb(0, 125, 85)
 pub const alarm: Color = :rgb(235, 70, 60)
 pub const skyline: Color = :rgb(38, 38, 62)
 pub const lamp: Color = :rgb(215, 175, 95)
+pub const office_light: Color = :rgb(255, 245, 175)
 pub const pavement: Color = :rgb(88, 88, 92)
 pub const road: Color = :rgb(38, 38, 40)
 pub const text: Color = :rgb(238, 238, 238)

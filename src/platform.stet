@@ -103,7 +103,7 @@ fn Slider.slid(self, wanted: Speed) -> Slider {
 
 // `push` is the wind's, as so many rows of tilt. Returns whether the bucket has slammed into a
 // stop.
-pub fn Platform.tick(edit self, push: Int = 0) -> Bool {
+pub fn Platform.tick(edit self, push: Int = 0, open_window: tower.PaneId? = none) -> Bool {
   // An end that has no orders stays where it is.
   claim if (old @left).depth == (old @left).goal { @left == old @left }
   claim if (old @right).depth == (old @right).goal { @right == old @right }
@@ -111,7 +111,16 @@ pub fn Platform.tick(edit self, push: Int = 0) -> Bool {
   slope = @tilt() + push
   (washer_speed, bucket_speed) = top_speeds(slope.abs())
   was_speeding = @bucket.speed.abs() >= slop_speed
+  (from, at) = (@washer.position, @hand())
   @washer = @washer.slid(washer_speed * slope.sign())
+
+  // He bumps into an open window's sash from either side, but can leave one that opens on him.
+  if open_window is not none
+      and @hand().nearest_pane() == open_window
+      and @hand().column / tower.bay_width != at.column / tower.bay_width {
+    @washer = Slider { position: from }
+  }
+
   @bucket = @bucket.slid(bucket_speed * slope.sign())
   (@left, @right) = (@left.turned(), @right.turned())
   was_speeding and @bucket.speed == 0

@@ -101,3 +101,11 @@ test "a gust slides the washer on a level deck, and leaning into it holds him st
   for _ in 0..30 { _ = platform.tick(push: -2) }
   expect platform.washer.speed == speed
 }
+
+test "an open window stops the washer on its floor, but not the bucket" {
+  (window, column) = each((11, 23), (18, 39), (4, 39))
+  var platform = tilted(2)
+  platform.crank(:both, :up)
+  for _ in 0..200 { _ = platform.tick(open_window: window) }
+  expect platform.washer.column() == column and platform.bucket.column() == 39
+}

@@ -26,12 +26,11 @@ fn along_ledge(gaps: [Column], column: Column) -> Step {
 
 pub fn step_from(shape: Tower, spot: Spot) -> Step {
   claim if not tower.is_ledge(spot.row) { result == :down }
-
-  if tower.is_ledge(spot.row) {
-    along_ledge(shape.gaps_below(spot.row), spot.column)
-  } else {
-    :down
+  claim if tower.is_ledge(spot.row) {
+    result == along_ledge(shape.open_gaps(spot.row), spot.column)
   }
+
+  if tower.is_ledge(spot.row) { along_ledge(shape.open_gaps(spot.row), spot.column) } else { :down }
 }
 
 // Returns where water goes next from this spot, or none if it falls to the street.
@@ -42,6 +41,19 @@ pub fn next_spot(shape: Tower, spot: Spot) -> Spot? {
   }
 
   claim if result is none { spot.row == tower.height - 1 }
+
+  // It never passes through a ledge where there's no gap, or runs in at an open window.
+  claim if result is some(next) and tower.is_ledge(spot.row) and next.row > spot.row {
+    shape.gaps[spot.row / tower.floor_height].has(spot.column) and not shape.is_open(next.pane())
+  }
+
+  // It goes the way that its step says.
+  claim (result is none or result is some(next) and next.row > spot.row)
+    == (step_from(shape, spot) == :down)
+  claim if result is some(next) {
+    (next.column < spot.column) == (step_from(shape, spot) == :left)
+      and (next.column > spot.column) == (step_from(shape, spot) == :right)
+  }
 
   match step_from(shape, spot) {
     :down => Spot { column: spot.column, row: try tower.Row.of(spot.row + 1) }

@@ -34,3 +34,10 @@ test "water from anywhere reaches the street" (seed: u32, start: Spot) {
 
   expect spot.row == tower.height - 1
 }
+
+test "an open window sends water past its gap to the next" {
+  shape = Tower { gaps: List.filled(tower.floors, [8, 30]), open_window: 8 }
+  expect [7, 8, 9, 30].map(column => step_from(shape, Spot { column, row: 2 }))
+    == [Step.right, :right, :right, :down]
+  expect step_from(shape, Spot { column: 8, row: 5 }) == :down
+}

@@ -99,6 +99,22 @@ fn paint_ledge(edit canvas: Canvas, shape: Tower, row: tower.Row) {
       :wait => canvas.paint(column, row, "=", palette.ledge_mark, palette.ledge)
     }
   }
+
+  for gap in shape.gaps_below(row) {
+    if not shape.open_gaps(row).has(gap) {
+      canvas.paint(gap, row, "X", palette.text, palette.alarm)
+    }
+  }
+}
+
+// The light comes on first, as a warning, and then the sash swings out.
+fn paint_visitor(edit canvas: Canvas, work: Shift) {
+  visitor = work.visitor else return
+  corner = tower.corner(visitor.pane)
+  lines = if work.tower.is_open(visitor.pane) { [`/‾‾‾\`, `\ ☺ /`] } else { ["  !  ", "  ☺  "] }
+  for row, line in lines {
+    canvas.paint(corner.column, corner.row + row, line, palette.streak, palette.office_light)
+  }
 }
 
 fn paint_face(edit canvas: Canvas, shape: Tower, dirt: Wall) {
@@ -197,6 +213,7 @@ pub fn paint(work: Shift, columns: Size, rows: Size) -> Canvas {
   paint_city(edit canvas, tower.height, work.now)
   paint_roof(edit canvas)
   paint_face(edit canvas, work.tower, work.wall)
+  paint_visitor(edit canvas, work)
   paint_puddle(edit canvas, work.wall.deposits.street, tower.height)
   paint_wind(edit canvas, work.wind(), work.now)
   paint_platform(edit canvas, work.tower, work.platform)

@@ -1,5 +1,6 @@
 // One morning's work on one tower. It goes forward a tick at a time, and never reads a clock.
 import random
+import ./office { Visit, Visitor }
 import ./platform { Direction, Platform, Winches }
 import ./tower { PaneId, Spot, Tower }
 import ./wall { Wall }
@@ -16,6 +17,8 @@ pub type Shift {
   pub readonly platform: Platform,
   pub readonly wall: Wall,
   gusts: List<Gust>,
+  visits: List<Visit>,
+  pub readonly visitor: Visitor? = none,
   pub readonly now: Size = 0,
   // The ticks until the washer's arm is free, and whether he's been told to wipe again then.
   pub readonly stroke: Size = 0,
@@ -37,6 +40,7 @@ pub fn Shift.new(number: u32) -> Shift {
     platform: Platform.new(tower.pane_height),
     wall: Wall.new(grime),
     gusts: wind.forecast(edit rng),
+    visits: office.plan(edit rng),
   }
 }
 
@@ -67,16 +71,33 @@ pub fn Shift.target(self) -> PaneId {
 pub fn Shift.wipe(edit self) {
   if @is_over() { return }
   @has_wipe_waiting = @stroke > 0
-  if @stroke > 0 or @wall.pane(@target()).is_clean() { return }
+  if @stroke > 0 or @wall.pane(@target()).is_clean() or @tower.is_open(@target()) { return }
   @wall.wipe(@platform.hand())
   @stroke = ticks_per_wipe
+}
+
+fn Shift.move_visitor(edit self) {
+  require not @is_over()
+
+  if @visitor is some(visitor) and visitor.has_left(@now) { @visitor = none }
+  if @visits.first_where(each => each.arrives == @now) is some(visit)
+      and visit.choice.pane(@tower, @platform.hand()) is some(pane) {
+    @visitor = Visitor { pane, arrived: @now }
+  }
+
+  @tower.open_window = if @visitor is some(visitor) and visitor.has_opened(@now) {
+    visitor.pane
+  } else {
+    none
+  }
 }
 
 pub fn Shift.tick(edit self) {
   claim @now == min(old @now + 1, deadline)
 
   if @is_over() { return }
-  has_slammed = @platform.tick(@wind().push())
+  @move_visitor()
+  has_slammed = @platform.tick(@wind().push(), @tower.open_window)
   mouth = @platform.mouth()
   if has_slammed {
     @wall.slop(Spot { column: mouth.column, row: mouth.row - 1 })

@@ -59,6 +59,36 @@ test "a gust from behind makes a rolling bucket slop" {
   expect work.wall.deposits.bucket == in_bucket
 }
 
+test "a window can't be wiped during the seven seconds that it's open" {
+  var work = Shift { ..Shift.new(1), visits: [Visit { arrives: 0, choice: :on_his_floor(0) }] }
+  dirt = work.wall.pane(0).dirt()
+  work.run(40)
+  expect work.visitor?.pane == 0 and work.tower.open_window is none
+  for _ in 0..140 {
+    work.tick()
+    work.wipe()
+    expect work.tower.open_window == 0 and work.wall.pane(0).dirt() == dirt
+  }
+
+  work.tick()
+  work.wipe()
+  expect work.visitor is none and work.wall.pane(0).dirt() < dirt
+}
+
+test "a window that opens under a gap sends the runoff to the other one" {
+  var work = Shift {
+    ..Shift.new(1),
+    tower: Tower { gaps: List.filled(tower.floors, [3, 15]) },
+    wall: Wall.new(List.filled_by(tower.pane_count, id => Size(if id == 0 { 1 } else { 0 }))),
+    visits: [Visit { arrives: 0, choice: :under_left_gap }],
+  }
+
+  work.run(41)
+  work.wipe()
+  work.run(200)
+  expect work.wall.pane(7).is_clean() and work.wall.pane(9).dirt() == 1
+}
+
 type Move = crank(Winches, Direction) | wipe | wait(u8)
 
 test "whatever the player does, the three amounts add up to the dirt at dawn" (

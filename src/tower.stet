@@ -42,6 +42,10 @@ pub fn Spot.on_ledge(self) -> Spot {
   Spot { column: @column, row: @row - @row % floor_height + pane_height }
 }
 
+pub fn Spot.pane_below(self) -> PaneId? {
+  Spot { column: @column, row: try Row.of(@row + 1) }.pane()
+}
+
 pub fn Spot.lane(self) -> Lane {
   require @pane() is not none
 
@@ -56,7 +60,7 @@ pub fn corner(pane: PaneId) -> Spot {
 }
 
 // For each floor, the columns at which its ledge has a gap that water can fall through.
-pub data Tower { gaps: List<List<Column>> } where gaps.size == floors
+pub data Tower { gaps: List<List<Column>>, open_window: PaneId? = none } where gaps.size == floors
 
 // Every ledge gets a gap in each half, so there's always a choice of where to put the bucket.
 pub fn Tower.generate(edit rng: Rng) -> Tower {
@@ -70,3 +74,15 @@ pub fn Tower.generate(edit rng: Rng) -> Tower {
 }
 
 pub fn Tower.gaps_below(self, row: Row) -> [Column] { @gaps[row / floor_height] }
+
+pub fn Tower.is_open(self, pane: PaneId?) -> Bool { pane is not none and pane == @open_window }
+
+// The gaps that water can use in the ledge at this row. An open window's sash plugs any above it.
+pub fn Tower.open_gaps(self, row: Row) -> List<Column> {
+  claim every column: Column {
+    result.has(column)
+      == (@gaps[row / floor_height].has(column) and not @is_open(Spot { column, row }.pane_below()))
+  }
+
+  @gaps_below(row).filter(column => not @is_open(Spot { column, row }.pane_below()))
+}

@@ -116,7 +116,10 @@ fn briefing(edit app: App) {
       Each wipe lets go a drip ●. It creeps along the ledge »»» to a
       gap ▽, and streaks the panes below, unless the bucket is there.
       """)
-    ui.text("Lean two rows into a gust to hold your place.")
+    ui.text("""
+      Lean two rows into a gust to hold your place. An open window ☺
+      stops you sliding past, and plugs the gap above it.
+      """)
     key_line([("Space", "start"), ("Q", "quit")])
     if ui.is_pressed(:char(' ')) or ui.is_pressed(:enter) { app.resume() }
     if is_typed('q') { ui.quit() }

@@ -133,3 +133,11 @@ test "a gust is announced before it blows" {
   for _ in 0..60 { player.app.shift.tick() }
   expect player.shows("GUST!")
 }
+
+test "someone is seen at a window before it opens" {
+  var player = Player.new()
+  while player.app.shift.visitor is none { player.app.shift.tick() }
+  expect player.shows("☺") and not player.shows("‾")
+  for _ in 0..40 { player.app.shift.tick() }
+  expect player.shows("‾")
+}
