@@ -13,6 +13,7 @@ const opening_minute = 9 * 60
 const seconds_to_hurry = 30
 
 const strong = Style { bold: true }
+pub const key_style = Style { color: palette.drip, bold: true }
 
 pub fn show(work: Shift) {
   ui.column(width: :fixed(width), padding: (1, 0), () => {
@@ -22,12 +23,44 @@ pub fn show(work: Shift) {
     figure("Clean panes", "{work.wall.clean_panes()} of {tower.pane_count}")
     for floor in 0..tower.floors { map_row(work, floor) }
     ui.label("")
-    figure("Dirt on the glass", "{work.wall.on_glass()}")
-    figure("     in the bucket", "{work.wall.deposits.bucket}")
-    figure("     on the street", "{work.wall.deposits.street}")
+    dirt(work)
     ui.label("")
     figure("Tilt", tilt_text(work.platform.tilt()))
   })
+}
+
+// Takes the place of `show` beside the final picture.
+pub fn show_result(work: Shift, points: Int) {
+  ui.column(width: :fixed(width), padding: (1, 0), () => {
+    ui.label("Tower {work.number}", style: strong)
+    ui.label("9:00 am. Offices open.")
+    ui.label("")
+    figure("Score", "{points} of {tower.pane_count}")
+    ui.progress_bar(points, tower.pane_count, style: Style { color: palette.glass })
+    ui.text(verdict(points), style: Style { italic: true })
+    ui.label("")
+    figure("Streaks", "{work.wall.streaks()}")
+    dirt(work)
+    ui.label("")
+    for (key, action) in [("R", "this tower again"), ("N", "next tower"), ("Q", "quit")] {
+      ui.styled_text([Run { text: key, style: key_style }, Run { text: " {action}" }])
+    }
+  })
+}
+
+table verdict(points: Int) -> Str {
+  0       => "Did you come at all?"
+  1..=19  => "They're switching the lights on in there."
+  20..=39 => "The top floors have no complaints."
+  40..=54 => "It looks fine from across the street."
+  55..=69 => "A fine morning's work."
+  else    => "Spotless! Pigeons are flying into it."
+}
+
+fn dirt(work: Shift) {
+  figure("Dirt on the glass", "{work.wall.on_glass()}")
+  figure("     in the bucket", "{work.wall.deposits.bucket}")
+  figure("     on the street", "{work.wall.deposits.street}")
 }
 
 fn figure(title: Str, value: Str) {

@@ -2,7 +2,7 @@
 import extra/term_ui as ui
 import extra/tui { Run, Style }
 import ./app { App }
-import ./palette
+import ./picture
 import ./platform { Direction, Winches }
 import ./scene
 import ./shift { Shift }
@@ -10,7 +10,7 @@ import ./sidebar
 
 const tick = 1s / shift.ticks_per_second
 const min_columns = 72
-const min_rows = 22
+const min_rows = picture.min_rows
 const max_columns = 110
 
 const winch_keys: List<(Char, Winches, Direction)> = [
@@ -21,8 +21,6 @@ const winch_keys: List<(Char, Winches, Direction)> = [
   ('t', :both, :up),
   ('g', :both, :down),
 ]
-
-const key_style = Style { color: palette.drip, bold: true }
 
 // This runs again after every key or timer, so change the state only inside a handler, such as
 // `if ui.is_pressed(…)` or `if ui.every(…)`.
@@ -97,7 +95,7 @@ fn workplace(work: Shift) {
 fn key_line(keys: [(Str, Str)]) {
   var runs = List<Run>()
   for (key, action) in keys {
-    runs.push(Run { text: " {key}", style: key_style })
+    runs.push(Run { text: " {key}", style: sidebar.key_style })
     runs.push(Run { text: " {action} " })
   }
 
@@ -137,8 +135,16 @@ fn pause_menu(edit app: App) {
 }
 
 fn results(edit app: App) {
-  workplace(app.shift)
-  if app.shift.score() is some(points) { ui.label("The offices are open. You score {points}.") }
+  points = app.shift.score() else panic("the shift is over")
+  side_by_side(() => {
+    ui.canvas(width: :at_most(max_columns), (edit frame) => {
+      dirt = app.shift.wall
+      picture.paint(dirt.deposits, dirt.drips, frame.columns, frame.rows).show(edit frame, 0, 0)
+    })
+
+    sidebar.show_result(app.shift, points)
+  })
+
   if is_typed('r') { app.retry() }
   if is_typed('n') { app.next_tower() }
   if is_typed('q') { ui.quit() }

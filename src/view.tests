@@ -119,7 +119,7 @@ test "after the deadline, R plays the same tower and N the next" {
   var player = Player.new()
   player.press("  ", ticks: 10)
   player.press("pf")
-  expect player.app.shift.score() == 1
+  expect player.app.shift.score() == 1 and player.shows("Score 1 of 70")
   player.press(" wsiktg")
   expect player.app.stage() == :finished
   player.press(key)
@@ -140,4 +140,13 @@ test "someone is seen at a window before it opens" {
   expect player.shows("☺") and not player.shows("‾")
   for _ in 0..40 { player.app.shift.tick() }
   expect player.shows("‾")
+}
+
+test "the final picture has as many streaks as the sidebar counts, even on the smallest screen" {
+  var player = Player.new((min_columns, min_rows))
+  player.press("wk")
+  for _ in 0..6 { player.press(" ", ticks: 20) }
+  player.press("pf")
+  streaks = player.screen().count(scene.streak)
+  expect streaks > 3 and player.shows("Streaks {streaks} ")
 }

@@ -44,6 +44,10 @@ pub fn Wall.pane(self, id: PaneId) -> Pane { @deposits.panes[id] }
 
 pub fn Wall.clean_panes(self) -> Int { @deposits.panes.count(each => each.is_clean()) }
 
+pub fn Wall.streaks(self) -> Int {
+  @deposits.panes.sum(each => each.streaks.count(is_streaked => is_streaked))
+}
+
 // A drip that's still running counts as on the glass.
 pub fn Wall.on_glass(self) -> Int {
   claim result + @deposits.bucket + @deposits.street == @dirt_at_dawn

@@ -32,7 +32,9 @@ fn main() {
   wait_for(terminal, edit screen, "Space start")
   terminal.add("   ".bytes)
   wait_for(terminal, edit screen, "1 of 70")
-  terminal.add("qq".bytes)
+  terminal.add("pf".bytes)
+  wait_for(terminal, edit screen, "Offices open")
+  terminal.add("q".bytes)
 
   // Read to the end, since it can't end while the terminal's buffer is full.
   while tasks.limit_waits(10s, () => terminal.next()) is not none {}
