@@ -54,7 +54,7 @@ pub fn paint_pane(edit canvas: Canvas, glass: Pane, column: Int, row: Int) {
     return
   }
 
-  film = if glass.grime == 0 { " " } else if glass.dirt() <= pane.wipe_strength { "░" } else { "▒" }
+  film = if glass.grime == 0 { " " } else if glass.wipes_needed() == 1 { "░" } else { "▒" }
   paper = if glass.grime == 0 { palette.smeared_glass } else { palette.dirty_glass }
   for y in row..row + tower.pane_height {
     for lane, is_streaked in glass.streaks {
@@ -107,11 +107,12 @@ fn paint_ledge(edit canvas: Canvas, shape: Tower, row: tower.Row) {
   }
 }
 
-// The light comes on first, as a warning, and then the sash swings out.
+// The light comes on first, as a warning, and then the sash swings out. Both have marks at each
+// side, since the washer may be standing in front of the middle.
 fn paint_visitor(edit canvas: Canvas, work: Shift) {
   visitor = work.visitor else return
   corner = tower.corner(visitor.pane)
-  lines = if work.tower.is_open(visitor.pane) { [`/‾‾‾\`, `\ ☺ /`] } else { ["  !  ", "  ☺  "] }
+  lines = if work.tower.is_open(visitor.pane) { [`/‾‾‾\`, `\ ☺ /`] } else { ["!   !", "! ☺ !"] }
   for row, line in lines {
     canvas.paint(corner.column, corner.row + row, line, palette.streak, palette.office_light)
   }

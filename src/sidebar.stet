@@ -24,7 +24,7 @@ pub fn show(work: Shift) {
     for floor in 0..tower.floors { map_row(work, floor) }
     ui.label("")
     dirt(work)
-    ui.label("")
+    figure("Wipes this pane needs", "{work.wall.pane(work.target()).wipes_needed()}")
     figure("Tilt", tilt_text(work.platform.tilt()))
   })
 }

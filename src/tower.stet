@@ -62,12 +62,17 @@ pub fn corner(pane: PaneId) -> Spot {
 // For each floor, the columns at which its ledge has a gap that water can fall through.
 pub data Tower { gaps: List<List<Column>>, open_window: PaneId? = none } where gaps.size == floors
 
+// A gap is always over glass, since one over an upright would drain the runoff for nothing.
+fn gap_in_bays(edit rng: Rng, first: Int, last: Int) -> Column {
+  rng.between(first, last) * bay_width + rng.between(1, pane_width)
+}
+
 // Every ledge gets a gap in each half, so there's always a choice of where to put the bucket.
+// None is in an end bay, where a bucket left at its stop would catch everything.
 pub fn Tower.generate(edit rng: Rng) -> Tower {
-  middle = width / 2
   var gaps = List<List<Column>>()
   for _ in 0..floors {
-    gaps.push([rng.between(2, middle - 4), rng.between(middle + 4, width - 3)])
+    gaps.push([gap_in_bays(edit rng, 1, 2), gap_in_bays(edit rng, 4, 5)])
   }
 
   Tower { gaps }

@@ -113,6 +113,7 @@ fn briefing(edit app: App) {
     ui.text("""
       Each wipe lets go a drip ●. It creeps along the ledge »»» to a
       gap ▽, and streaks the panes below, unless the bucket is there.
+      Streaks are slow to wipe off, so catch what you can.
       """)
     ui.text("""
       Lean two rows into a gust to hold your place. An open window ☺

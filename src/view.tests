@@ -136,7 +136,7 @@ test "a gust is announced before it blows" {
 
 test "someone is seen at a window before it opens" {
   var player = Player.new()
-  while player.app.shift.visitor is none { player.app.shift.tick() }
+  while (player.app.shift.visitor?.pane else 0) == 0 { player.app.shift.tick() }
   expect player.shows("☺") and not player.shows("‾")
   for _ in 0..40 { player.app.shift.tick() }
   expect player.shows("‾")
@@ -149,4 +149,11 @@ test "the final picture has as many streaks as the sidebar counts, even on the s
   player.press("pf")
   streaks = player.screen().count(scene.streak)
   expect streaks > 3 and player.shows("Streaks {streaks} ")
+}
+
+test "the washer doesn't hide the warning at his own window" {
+  var player = Player.new()
+  while player.app.shift.visitor is none { player.app.shift.tick() }
+  expect player.app.shift.visitor?.pane == player.app.shift.target()
+  expect player.shows("! ☻ !")
 }

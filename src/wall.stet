@@ -63,7 +63,7 @@ pub fn Wall.wipe(edit self, hand: Spot) {
   claim every id in 0..tower.pane_count {
     before = (old self).pane(id)
     if hand.nearest_pane() == some(id) {
-      @pane(id).dirt() == max(before.dirt() - pane.wipe_strength, 0)
+      @pane(id).dirt() == before.dirt() - before.next_wipe()
     } else {
       @pane(id) == before
     }
@@ -86,7 +86,7 @@ pub fn Wall.wipe(edit self, hand: Spot) {
 // falls, which gives the player time to answer.
 table ticks_at_spot(is_ledge: Bool, step: Step) -> Size {
   false | _     => 6
-  true  | :down => 40
+  true  | :down => 70
   true  | _     => 10
 }
 

@@ -74,7 +74,7 @@ test "a drip with no way down waits" {
 test "wiping a pane while a drip is on it pushes the drip to the ledge" {
   var wall = dirty_at(0, 3)
   wall.wipe(first_pane)
-  wall.run(with_gaps([3]), ticks: 40)
+  wall.run(with_gaps([3]), ticks: 70)
   expect wall.drips[0].spot.pane() == 7
   wall.wipe(tower.corner(7))
   expect wall.dirty() == []
