@@ -1,15 +1,16 @@
 // The game's colors. Glyphs alone say all that a player needs, so it works without them too.
 import extra/tui { Color }
 
-pub const upright: Color = :rgb(48, 52, 68)
+pub const upright: Color = :rgb(36, 38, 46)
 pub const ledge: Color = :rgb(128, 128, 138)
-pub const ledge_mark: Color = :rgb(78, 78, 88)
+pub const ledge_mark: Color = :rgb(44, 44, 48)
 pub const glass: Color = :rgb(95, 175, 235)
 pub const glint: Color = :rgb(225, 245, 255)
 pub const smeared_glass: Color = :rgb(135, 165, 175)
 pub const dirty_glass: Color = :rgb(85, 90, 85)
 pub const grime: Color = :rgb(165, 135, 85)
 pub const streak: Color = :rgb(70, 35, 5)
+pub const rust: Color = :rgb(175, 80, 10)
 pub const drip: Color = :rgb(255, 175, 0)
 pub const deck: Color = :rgb(255, 225, 60)
 pub const overalls: Color = :rgb(200, 30, 45)
@@ -40,8 +41,8 @@ fn between(from: Int, to: Int, part: Int, whole: Int) -> u8 {
 
 // `depth` goes from 0 overhead to 100 at the horizon, and `daylight` from 0 at dawn to 100.
 pub fn sky(depth: Int, daylight: Int) -> Color {
-  overhead = blend((18, 20, 60), (45, 105, 195), daylight, 100)
-  horizon = blend((190, 95, 95), (250, 215, 165), daylight, 100)
+  overhead = blend((15, 15, 105), (45, 105, 195), daylight, 100)
+  horizon = blend((215, 95, 115), (250, 215, 165), daylight, 100)
   (red, green, blue) = blend(overhead, horizon, depth, 100)
   :rgb(red, green, blue)
 }

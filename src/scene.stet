@@ -59,7 +59,7 @@ pub fn paint_pane(edit canvas: Canvas, glass: Pane, column: Int, row: Int) {
   for y in row..row + tower.pane_height {
     for lane, is_streaked in glass.streaks {
       if is_streaked {
-        canvas.paint(column + lane, y, streak, palette.streak, paper)
+        canvas.paint(column + lane, y, streak, palette.streak, palette.rust)
       } else {
         canvas.paint(column + lane, y, film, palette.grime, paper)
       }
@@ -147,10 +147,11 @@ fn paint_platform(edit canvas: Canvas, shape: Tower, deck: Platform) {
   }
 }
 
+// The amount is written on the bucket, so a catch or a slop shows where the player is looking.
 fn paint_bucket(edit canvas: Canvas, mouth: Mouth, dirt: Size) {
   canvas.paint(mouth.column - 2, mouth.row, `\___/`, palette.text, palette.bucket)
   if dirt > 0 {
-    canvas.paint(mouth.column - 1, mouth.row, "≈≈≈", palette.drip)
+    canvas.paint(mouth.column - 1, mouth.row, "{dirt}".pad_start(3, '~'), palette.drip)
   }
 }
 
@@ -164,7 +165,7 @@ fn paint_washer(edit canvas: Canvas, work: Shift) {
 
   hand = work.platform.hand()
   canvas.paint(hand.column, hand.row - 1, "☻", palette.skin, palette.overalls)
-  canvas.paint(hand.column - 1, hand.row, `/█\`, palette.overalls)
+  canvas.paint(hand.column - 1, hand.row, `/#\`, palette.text, palette.overalls)
   if work.stroke > 0 {
     is_early = work.stroke > shift.ticks_per_wipe / 2
     canvas.paint(hand.column + if is_early { -1 } else { 1 }, hand.row - 1, "┳", palette.text)

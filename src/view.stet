@@ -29,7 +29,7 @@ pub fn show(edit app: App) {
     if columns < min_columns or rows < min_rows { return ask_for_room() }
     match app.stage() {
       :briefing => {
-        workplace(app.shift)
+        tower_canvas(app.shift, :fill)
         briefing(edit app)
       }
       :working => {
@@ -74,11 +74,16 @@ fn side_by_side(children: fn()) {
   })
 }
 
+fn tower_canvas(work: Shift, width: ui.Length) {
+  ui.canvas(
+    width: width,
+    (edit frame) => scene.paint(work, frame.columns, frame.rows).show(edit frame, 0, 0),
+  )
+}
+
 fn workplace(work: Shift) {
   side_by_side(() => {
-    ui.canvas(width: :at_most(max_columns), (edit frame) => {
-      scene.paint(work, frame.columns, frame.rows).show(edit frame, 0, 0)
-    })
+    tower_canvas(work, :at_most(max_columns))
 
     sidebar.show(work)
   })

@@ -157,3 +157,14 @@ test "the washer doesn't hide the warning at his own window" {
   expect player.app.shift.visitor?.pane == player.app.shift.target()
   expect player.shows("! ☻ !")
 }
+
+test "the bucket shows how much it has caught" {
+  var player = Player.new()
+  dirt = player.app.shift.wall.pane(0).dirt()
+  gap = player.app.shift.tower.gaps[0][0]
+  player.press("  k")
+  while player.app.shift.platform.mouth().column < gap - 1 { player.app.shift.tick() }
+  player.press("i")
+  for _ in 0..200 { player.app.shift.tick() }
+  expect player.shows("\\~~{dirt}/")
+}
