@@ -29,7 +29,7 @@ fn outlet(work: Shift, drip: Drip) -> Int {
 
 // Turns one winch toward this tilt on this floor. Returns false if it's already there.
 fn steer(edit work: Shift, floor: Int, tilt: Int) -> Bool {
-  ledge = min(floor * tower.floor_height + tower.pane_height, tower.height - 2)
+  ledge = floor * tower.floor_height + tower.pane_height
   left = ledge - tilt.floor_div(2) - work.platform.left.goal / 3
   right = ledge - tilt.floor_div(2) + tilt - work.platform.right.goal / 3
   if left == 0 and right == 0 { return false }

@@ -10,8 +10,8 @@ const max_tilt = 3 * steps_per_row
 // get ahead, the platform would run on long after the key was let go.
 const max_lead = 3 * steps_per_row
 
-// How far below the roof a part of the deck is, in steps.
-pub type Depth = Int where steps_per_row <= it <= (tower.height - 1) * steps_per_row
+// How far below the roof a part of the deck is, in steps. It can go down as far as the pavement.
+pub type Depth = Int where steps_per_row <= it <= tower.height * steps_per_row
 
 pub data Winch { depth: Depth, goal: Depth }
 
@@ -129,7 +129,7 @@ pub fn Platform.tick(edit self, push: Int = 0, open_window: tower.PaneId? = none
 pub fn Slider.column(self) -> Column { (@position + parts_per_column / 2) / parts_per_column }
 
 // Returns the row that the deck is in at this column, and whether it's in that row's lower half.
-pub fn Platform.deck_at(self, column: Column) -> (Row, Bool) {
+pub fn Platform.deck_at(self, column: Column) -> (Int, Bool) {
   span = tower.width - 1
   weighted_depth = @left.depth * (span - column) + @right.depth * column
   half_rows = (2 * weighted_depth + span * steps_per_row / 2) / (span * steps_per_row)
@@ -141,8 +141,9 @@ pub fn Platform.hand(self) -> Spot {
   Spot { column: @washer.column(), row: @deck_at(@washer.column()).0 - 1 }
 }
 
-// The middle of the bucket's mouth. On the lowest floor, that can be a row below the tower's last.
-pub data Mouth { column: Column, row: Int }
+// The middle of the bucket's mouth. That's under the deck, so it can be below the tower's last row.
+pub data Mouth { column: Column, row: MouthRow }
+type MouthRow = Int where 0 <= it <= tower.height + 1
 
 pub fn Platform.mouth(self) -> Mouth {
   Mouth { column: @bucket.column(), row: @deck_at(@bucket.column()).0 + 1 }

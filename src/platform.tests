@@ -37,7 +37,7 @@ test "a winch stops at a tilt of three rows, and the other can catch up" {
 
 test "the platform stops at the roof and at the street, and keeps its tilt" {
   var platform = tilted(1)
-  for (direction, ends) in [(Direction.up, (1, 2)), (Direction.down, (28, 29))] {
+  for (direction, ends) in [(Direction.up, (1, 2)), (Direction.down, (29, 30))] {
     for _ in 0..200 {
       platform.crank(:both, direction)
       _ = platform.tick()
@@ -108,4 +108,17 @@ test "an open window stops the washer on its floor, but not the bucket" {
   platform.crank(:both, :up)
   for _ in 0..200 { _ = platform.tick(open_window: window) }
   expect platform.washer.column() == column and platform.bucket.column() == 39
+}
+
+test "on a tilt of two rows, the washer reaches every pane of any floor in one slide" {
+  floor = each(0..tower.floors)
+  var platform = Platform.new(floor * tower.floor_height + tower.pane_height), reached = List<Int>()
+  platform.crank(:left, :up)
+  platform.crank(:right, :down)
+  for _ in 0..200 {
+    _ = platform.tick()
+    reached.push_unique(platform.hand().nearest_pane() else panic("he's past the last pane"))
+  }
+
+  expect reached == List.filled_by(tower.bays, bay => floor * tower.bays + bay)
 }

@@ -142,7 +142,7 @@ fn paint_platform(edit canvas: Canvas, shape: Tower, deck: Platform) {
   // The deck doesn't hide a gap, since that's what the player aims the bucket at.
   for column in 0..tower.width {
     (row, is_low) = deck.deck_at(column)
-    if tower.is_ledge(row) and shape.gaps_below(row).has(column) { continue }
+    if row < tower.height and tower.is_ledge(row) and shape.gaps_below(row).has(column) { continue }
     canvas.paint(column, row, if is_low { "▄" } else { "▀" }, palette.deck)
   }
 }

@@ -100,7 +100,7 @@ pub fn Shift.tick(edit self) {
   has_slammed = @platform.tick(@wind().push(), @tower.open_window)
   mouth = @platform.mouth()
   if has_slammed {
-    @wall.slop(Spot { column: mouth.column, row: mouth.row - 1 })
+    @wall.slop(Spot { column: mouth.column, row: mouth.row - 2 })
   }
 
   @wall.tick(@tower, mouth)

@@ -74,7 +74,7 @@ test "the sidebar has the time, the clean panes and the dirt" {
 
 test "the screen follows the platform down to the street" {
   var player = Player.new()
-  for _ in 0..9 {
+  for _ in 0..10 {
     player.press("ggg", ticks: 9)
     expect player.screen().contains(`\___/`)
   }
