@@ -35,3 +35,18 @@ test "it says so if there's no terminal" {
   Terminal.attached = false
   expect main() == 1 and Log.lines.any(line => line.contains("can't use the terminal"))
 }
+
+test "--tower chooses the tower, and the offices open four minutes after the start" {
+  run_as_written()
+  set_time_limit(120s)
+  Env.arguments = ["--tower", "4294967295"]
+  Stdin.after(1s, " ")
+  Stdin.after(242s, "q")
+  expect main() == 0
+  expect Stdout.out.contains("4294967295") and Stdout.out.contains("Did you come at all?")
+}
+
+test "a tower's number has to be in range" {
+  Env.arguments = ["--tower", each("-1", "4294967296", "tall")]
+  expect main() == 2
+}

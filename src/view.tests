@@ -1,5 +1,7 @@
 // A Session runs the view with no terminal.
 
+import random
+
 type Player { app: App, session: ui.Session }
 
 // A player who has just left the briefing.
@@ -167,4 +169,38 @@ test "the bucket shows how much it has caught" {
   player.press("i")
   for _ in 0..200 { player.app.shift.tick() }
   expect player.shows("\\~~{dirt}/")
+}
+
+// The event loop would hide a panic from the player and lose the tick, but here it fails the test.
+test "a whole shift of random keys can be drawn, and ends in a score" (seed: u32) {
+  set_time_limit(120s)
+  var player = Player.new((min_columns, min_rows)), rng = random.new(seed)
+  player.app = App.new(seed)
+  player.press(" ")
+  while not player.app.shift.is_over() {
+    key = rng.choice(["w", "s", "i", "k", "t", "g", "g", " ", " "]) else never
+    player.press(key)
+    for _ in 0..rng.below(100) { player.app.shift.tick() }
+  }
+
+  expect player.shows("Score {player.app.shift.wall.clean_panes()} of 70")
+}
+
+test "Q quits from every screen but the work itself" {
+  var player = Player.new()
+  player.press(each("p", "pr", "pf"))
+  if each(true, false) { player.session.resize((20, 5)) }
+  player.press("q")
+  expect player.session.has_quit()
+}
+
+test "the map marks a finished pane that a drip has spoiled" {
+  var player = Player.new()
+  player.press("  ggg", ticks: 20)
+  gap = player.app.shift.tower.gaps[0][0]
+  player.press("wk")
+  while player.app.shift.target() % 7 < gap / 6 { player.app.shift.tick() }
+  player.press("si  ")
+  for _ in 0..300 { player.app.shift.tick() }
+  expect player.shows("!!")
 }
