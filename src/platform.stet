@@ -143,7 +143,7 @@ pub fn Platform.hand(self) -> Spot {
 
 // The middle of the bucket's mouth. That's under the deck, so it can be below the tower's last row.
 pub data Mouth { column: Column, row: MouthRow }
-type MouthRow = Int where 0 <= it <= tower.height + 1
+type MouthRow = Int where 2 <= it <= tower.height + 1
 
 pub fn Platform.mouth(self) -> Mouth {
   Mouth { column: @bucket.column(), row: @deck_at(@bucket.column()).0 + 1 }

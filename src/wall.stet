@@ -120,8 +120,7 @@ fn Deposits.advance(edit self, drip: Drip, shape: Tower) -> Drip? {
 }
 
 // The bucket is five columns wide, and takes a drip that's hanging or falling up to two rows above
-// its mouth. So from any height at which the washer reaches a floor, it can serve that floor's
-// gaps.
+// its mouth. So on a level deck, it can serve the gaps of whichever floor the washer is at.
 fn is_caught(drip: Drip, shape: Tower, mouth: Mouth) -> Bool {
   route.step_from(shape, drip.spot) == :down
     and (drip.spot.column - mouth.column).abs() <= 2
