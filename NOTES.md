@@ -11,3 +11,19 @@
 4. Only panes that are clean at the deadline score, and nothing changes after it.
 5. Each winch moves only its own end. The platform never leaves the tower or tips over, and the washer and the bucket never fall off it.
 6. The final picture shows every streak.
+
+## Other rules
+- Each pane starts with 2 to 4 units of grime. A wipe takes half a second, and removes up to 3 units of grime, or if there's none, 1 unit of runoff. A pane's streaks go with its last unit.
+- One wipe that's asked for during another is made when that one ends. Wiping a clean pane does nothing.
+- A wipe pushes any drip that's running over the pane down to the ledge.
+- A drip creeps two columns a second, and hangs at a gap for 3.5 seconds before it falls. Wind doesn't move it, and drips don't merge.
+- Every ledge has two gaps, both over glass and neither in an end bay.
+- The bucket catches a hanging or falling drip within two columns of its middle, and up to two rows above its mouth. It never fills. It doesn't scoop drips that are creeping along a ledge.
+- The bucket slops up to 6 units, as a new drip, when it hits a stop at the speed that takes three rows of slope. A gust counts toward that slope.
+- A winch takes orders at most three rows ahead. If T or G can't turn both winches, it turns neither.
+- A gust comes every 22 to 38 seconds, gives 3 seconds' warning and blows for 2.
+- A window opens every 16 to 28 seconds, on the washer's floor or under one of its gaps (the ground floor's have none). It gives 2 seconds' warning and stays open for 7. It doesn't stop the deck or the bucket, the washer can reach it from above or below, and it scores if it's clean.
+- A drip that's still on a ledge at the deadline spoils nothing. Skipping to the deadline lets the drips run first.
+- The final picture shows the streaks that are on the glass at the deadline, and not those that were wiped off.
+- The clock stops during the briefing, in a pause, and while the terminal is too small. On a machine that can't keep up, the clock slows with the game.
+- Nothing is saved.
