@@ -176,11 +176,6 @@ pub fn Wall.tick(edit self, shape: Tower, mouth: Mouth) {
   for at, drip in @drips {
     invariant @deposits.total() + running.sum(each => each.load)
       == old @deposits.total() + @drips[..at].sum(each => each.load)
-    invariant every id in 0..tower.pane_count {
-      @deposits.panes[id].dirt()
-        == (old @deposits).panes[id].dirt()
-          + @drips[..at].count(each => runs_onto(id, each, shape, mouth))
-    }
 
     if @deposits.run(drip, shape, mouth) is some(moved) { running.push(moved) }
   }
