@@ -23,31 +23,58 @@ pub type Lane = Int where 0 <= it < pane_width
 
 pub data Spot { column: Column, row: Row }
 
-pub fn is_ledge(row: Row) -> Bool { row % floor_height == pane_height }
+// The claims about dirt use the functions below, as its code does, so they'd miss a slip in one.
+// So each is held to this second description, which goes from a pane to its spots.
+spec fn left_of(pane: Int) -> Int { pane % bays * bay_width + 1 }
+
+spec fn top_of(pane: Int) -> Int { pane / bays * floor_height }
+
+// Whether the spot is on this pane's glass, or within `frame` spots to its left and below it.
+spec fn covers(pane: Int, spot: Spot, frame: Int) -> Bool {
+  left_of(pane) - frame <= spot.column < left_of(pane) + pane_width
+    and top_of(pane) <= spot.row < top_of(pane) + pane_height + frame
+}
+
+pub fn is_ledge(row: Row) -> Bool {
+  claim result
+    == every pane in 0..pane_count { not top_of(pane) <= row < top_of(pane) + pane_height }
+
+  row % floor_height == pane_height
+}
 
 // Returns the pane whose glass is at this spot, or none on a frame or a ledge.
 pub fn Spot.pane(self) -> PaneId? {
+  claim every pane in 0..pane_count { (result == some(pane)) == covers(pane, self, frame: 0) }
+
   if is_ledge(@row) or @column % bay_width == 0 { none } else { @nearest_pane() }
 }
 
 // Returns the pane that a washer reaches from this spot. A ledge goes with the pane above it, and
 // an upright with the pane to its right, so only the last upright has none.
 pub fn Spot.nearest_pane(self) -> PaneId? {
+  claim every pane in 0..pane_count { (result == some(pane)) == covers(pane, self, frame: 1) }
+
   if @column == width - 1 { return none }
   @row / floor_height * bays + @column / bay_width
 }
 
 // Returns the spot in the same column on this floor's ledge.
 pub fn Spot.on_ledge(self) -> Spot {
+  claim result.column == @column and is_ledge(result.row) and 0 <= result.row - @row < floor_height
+
   Spot { column: @column, row: @row - @row % floor_height + pane_height }
 }
 
 pub fn Spot.pane_below(self) -> PaneId? {
+  claim result == if @row == height - 1 { none } else { Spot { ..self, row: @row + 1 }.pane() }
+
   Spot { column: @column, row: try Row.of(@row + 1) }.pane()
 }
 
 pub fn Spot.lane(self) -> Lane {
   require @pane() is not none
+
+  claim @pane() is some(pane) and @column == left_of(pane) + result
 
   @column % bay_width - 1
 }
@@ -55,6 +82,7 @@ pub fn Spot.lane(self) -> Lane {
 // The top left spot of a pane's glass.
 pub fn corner(pane: PaneId) -> Spot {
   claim result.pane() == some(pane)
+  claim result.column == left_of(pane) and result.row == top_of(pane)
 
   Spot { column: pane % bays * bay_width + 1, row: pane / bays * floor_height }
 }
@@ -80,7 +108,11 @@ pub fn Tower.generate(edit rng: Rng) -> Tower {
 
 pub fn Tower.gaps_below(self, row: Row) -> [Column] { @gaps[row / floor_height] }
 
-pub fn Tower.is_open(self, pane: PaneId?) -> Bool { pane is not none and pane == @open_window }
+pub fn Tower.is_open(self, pane: PaneId?) -> Bool {
+  claim result == (@open_window is some(window) and pane == some(window))
+
+  pane is not none and pane == @open_window
+}
 
 // The gaps that water can use in the ledge at this row. An open window's sash plugs any above it.
 pub fn Tower.open_gaps(self, row: Row) -> List<Column> {
