@@ -121,10 +121,24 @@ fn Deposits.advance(edit self, drip: Drip, shape: Tower) -> Drip? {
 
 // The bucket is five columns wide, and takes a drip that's hanging or falling up to two rows above
 // its mouth. So on a level deck, it can serve the gaps of whichever floor the washer is at.
+spec fn is_in_reach(drip: Drip, shape: Tower, mouth: Mouth) -> Bool {
+  Spot { column, row } = drip.spot
+  is_creeping = tower.is_ledge(row) and not shape.open_gaps(row).has(column)
+  not is_creeping
+    and mouth.column - 2 <= column <= mouth.column + 2
+    and mouth.row - 2 <= row <= mouth.row
+}
+
 fn is_caught(drip: Drip, shape: Tower, mouth: Mouth) -> Bool {
+  claim result == is_in_reach(drip, shape, mouth)
+
   route.step_from(shape, drip.spot) == :down
     and (drip.spot.column - mouth.column).abs() <= 2
     and 0 <= mouth.row - drip.spot.row <= 2
+}
+
+spec fn caught_load(drip: Drip, shape: Tower, mouth: Mouth) -> Int {
+  if is_in_reach(drip, shape, mouth) { drip.load } else { 0 }
 }
 
 fn is_due_to_move(drip: Drip, shape: Tower) -> Bool {
@@ -133,7 +147,7 @@ fn is_due_to_move(drip: Drip, shape: Tower) -> Bool {
 
 // Whether the drip runs onto this pane in the coming tick.
 spec fn runs_onto(id: Int, drip: Drip, shape: Tower, mouth: Mouth) -> Bool {
-  not is_caught(drip, shape, mouth)
+  not is_in_reach(drip, shape, mouth)
     and is_due_to_move(drip, shape)
     and route.next_spot(shape, drip.spot) is some(next)
     and next.pane() is some(entered)
@@ -143,7 +157,7 @@ spec fn runs_onto(id: Int, drip: Drip, shape: Tower, mouth: Mouth) -> Bool {
 
 fn Deposits.run(edit self, drip: Drip, shape: Tower, mouth: Mouth) -> Drip? {
   claim @total() + load_of(result) == old @total() + drip.load
-  claim @bucket == old @bucket + if is_caught(drip, shape, mouth) { drip.load } else { 0 }
+  claim @bucket == old @bucket + caught_load(drip, shape, mouth)
   claim if result is some(moved) {
     moved.spot == drip.spot or some(moved.spot) == route.next_spot(shape, drip.spot)
   }
@@ -171,6 +185,10 @@ pub fn Wall.tick(edit self, shape: Tower, mouth: Mouth) {
     @pane(id).dirt()
       == (old self).pane(id).dirt() + (old @drips).count(drip => runs_onto(id, drip, shape, mouth))
   }
+
+  // The bucket gains the whole of each drip that's in its reach, and nothing else.
+  claim @deposits.bucket
+    == old @deposits.bucket + (old @drips).sum(drip => caught_load(drip, shape, mouth))
 
   var running = List<Drip>()
   for at, drip in @drips {

@@ -110,3 +110,28 @@ test "what slops out of the bucket is a drip again" {
   expect wall.deposits.bucket == 0
   expect wall.drips == [Drip { spot: Spot { column: 39, row: 5 }, load: 3 }]
 }
+
+// A clean wall with one drip on it, which has just got to this spot.
+fn with_drip(spot: Spot, load: Load) -> Wall {
+  Wall { ..dirty_at(0, 0), drips: [Drip { spot, load }], dirt_at_dawn: load }
+}
+
+test "the bucket reaches two columns each way and two rows up, but not along a ledge" {
+  (shape, load) = (with_gaps([8, 30]), each(1, 6))
+  var caught = List<(Int, Int)>()
+  for row in 0..tower.height {
+    for column in 0..tower.width {
+      var wall = with_drip(Spot { column, row }, load)
+      wall.tick(shape, Mouth { column: 7, row: 6 })
+      if wall.deposits.bucket == load { caught.push((column, row)) }
+    }
+  }
+
+  // Row 5 is a ledge, and column 6 an upright.
+  expect caught.filter(spot => spot.1 == 5) == [(8, 5)]
+  for row in [4, 6] {
+    expect caught.filter(spot => spot.1 == row).map(spot => spot.0) == [5, 6, 7, 8, 9]
+  }
+
+  expect caught.size == 11
+}
