@@ -141,14 +141,44 @@ spec fn caught_load(drip: Drip, shape: Tower, mouth: Mouth) -> Int {
   if is_in_reach(drip, shape, mouth) { drip.load } else { 0 }
 }
 
+spec fn has_waited(drip: Drip, shape: Tower) -> Bool {
+  drip.age >= ticks_at_spot(tower.is_ledge(drip.spot.row), route.step_from(shape, drip.spot)) - 1
+}
+
 fn is_due_to_move(drip: Drip, shape: Tower) -> Bool {
+  claim result == has_waited(drip, shape)
+
   drip.age + 1 >= ticks_at_spot(tower.is_ledge(drip.spot.row), route.step_from(shape, drip.spot))
+}
+
+// What's left of a drip after the coming tick. It pays a unit for each pane that it runs onto.
+spec fn after_tick(drip: Drip, shape: Tower, mouth: Mouth) -> Drip? {
+  if is_in_reach(drip, shape, mouth) { return none }
+  if not has_waited(drip, shape) { return Drip { ..drip, age: drip.age + 1 } }
+  next = try route.next_spot(shape, drip.spot)
+  if next.pane() is none or next.pane() == drip.spot.pane() {
+    return Drip { spot: next, load: drip.load }
+  }
+
+  if drip.load == 1 { none } else { Drip { spot: next, load: drip.load - 1 } }
+}
+
+// What a drip puts on the street in the coming tick. The only way there is an open gap in the
+// ground floor's ledge.
+spec fn fallen_load(drip: Drip, shape: Tower, mouth: Mouth) -> Int {
+  is_at_last_gap =
+    drip.spot.row == tower.height - 1 and shape.gaps[tower.floors - 1].has(drip.spot.column)
+  if is_at_last_gap and has_waited(drip, shape) and not is_in_reach(drip, shape, mouth) {
+    drip.load
+  } else {
+    0
+  }
 }
 
 // Whether the drip runs onto this pane in the coming tick.
 spec fn runs_onto(id: Int, drip: Drip, shape: Tower, mouth: Mouth) -> Bool {
   not is_in_reach(drip, shape, mouth)
-    and is_due_to_move(drip, shape)
+    and has_waited(drip, shape)
     and route.next_spot(shape, drip.spot) is some(next)
     and next.pane() is some(entered)
     and entered == id
@@ -158,6 +188,8 @@ spec fn runs_onto(id: Int, drip: Drip, shape: Tower, mouth: Mouth) -> Bool {
 fn Deposits.run(edit self, drip: Drip, shape: Tower, mouth: Mouth) -> Drip? {
   claim @total() + load_of(result) == old @total() + drip.load
   claim @bucket == old @bucket + caught_load(drip, shape, mouth)
+  claim @street == old @street + fallen_load(drip, shape, mouth)
+  claim result == after_tick(drip, shape, mouth)
   claim if result is some(moved) {
     moved.spot == drip.spot or some(moved.spot) == route.next_spot(shape, drip.spot)
   }
@@ -179,6 +211,13 @@ fn Deposits.run(edit self, drip: Drip, shape: Tower, mouth: Mouth) -> Drip? {
   }
 }
 
+spec fn is_at_most_a_step_on(before: Drip, after: Drip) -> Bool {
+  fall = after.spot.row - before.spot.row
+  fall >= 0
+    and fall + (after.spot.column - before.spot.column).abs() <= 1
+    and after.load <= before.load
+}
+
 pub fn Wall.tick(edit self, shape: Tower, mouth: Mouth) {
   // **Only drips spoil a pane,** and each one that runs onto it does.
   claim every id in 0..tower.pane_count {
@@ -189,6 +228,18 @@ pub fn Wall.tick(edit self, shape: Tower, mouth: Mouth) {
   // The bucket gains the whole of each drip that's in its reach, and nothing else.
   claim @deposits.bucket
     == old @deposits.bucket + (old @drips).sum(drip => caught_load(drip, shape, mouth))
+
+  // The street gains only what falls through the lowest ledge.
+  claim @deposits.street
+    == old @deposits.street + (old @drips).sum(drip => fallen_load(drip, shape, mouth))
+
+  // **Each drip keeps to its route,** until it is caught, spent or on the street.
+  claim @drips == (old @drips).filter_map(drip => after_tick(drip, shape, mouth))
+
+  // Whatever the route is, no drip climbs, jumps or grows.
+  claim every drip in @drips {
+    any before in old @drips { is_at_most_a_step_on(before, drip) }
+  }
 
   var running = List<Drip>()
   for at, drip in @drips {

@@ -135,3 +135,28 @@ test "the bucket reaches two columns each way and two rows up, but not along a l
 
   expect caught.size == 11
 }
+
+// Each spot that a lone drip is at, with the ticks that it spends there.
+fn Wall.follow(edit self, shape: Tower) -> List<(Int, Int, Int)> {
+  var trail = List<Spot>()
+  while @drips is [drip] and trail.size < 3000 {
+    expect @deposits.street == 0
+    trail.push(drip.spot)
+    @tick(shape, out_of_the_way)
+  }
+
+  trail.chunks_by(spot => spot).map(stay => (stay[0].column, stay[0].row, stay.size))
+}
+
+test "a drip creeps two columns a second, and hangs at a gap for three and a half" {
+  var wall = with_drip(Spot { column: 10, row: 26 }, each(2, 3, 4, 6))
+  expect wall.follow(with_gaps([8]))
+    == [(10, 26, 10), (9, 26, 10), (8, 26, 70), (8, 27, 6), (8, 28, 6), (8, 29, 70)]
+}
+
+test "a large drip misses no row and no pane on its way to the street" {
+  var wall = with_drip(Spot { column: 8, row: 14 }, 6)
+  expect wall.follow(with_gaps([8])).map(stay => stay.1) == List.filled_by(16, at => 14 + at)
+  expect wall.dirty() == [(36, 1), (43, 1), (50, 1), (57, 1), (64, 1)]
+  expect wall.deposits.street == 1
+}
