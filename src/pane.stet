@@ -25,7 +25,7 @@ pub fn Pane.is_clean(self) -> Bool { @dirt() == 0 }
 
 // Adds the unit that a drip leaves as it crosses.
 pub fn Pane.stain(edit self, lane: Lane) {
-  claim @dirt() == old @dirt() + 1
+  claim @dirt() == old @dirt() + 1 and @grime == old @grime
   claim every other in 0..tower.pane_width {
     @streaks[other] == (other == lane or (old @streaks)[other])
   }

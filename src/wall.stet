@@ -185,6 +185,11 @@ spec fn runs_onto(id: Int, drip: Drip, shape: Tower, mouth: Mouth) -> Bool {
     and drip.spot.pane() != some(entered)
 }
 
+// Whether it does so in this lane, which is the one under the gap that it falls through.
+spec fn runs_down(id: PaneId, lane: Int, drip: Drip, shape: Tower, mouth: Mouth) -> Bool {
+  runs_onto(id, drip, shape, mouth) and drip.spot.column == tower.corner(id).column + lane
+}
+
 fn Deposits.run(edit self, drip: Drip, shape: Tower, mouth: Mouth) -> Drip? {
   claim @total() + load_of(result) == old @total() + drip.load
   claim @bucket == old @bucket + caught_load(drip, shape, mouth)
@@ -197,6 +202,14 @@ fn Deposits.run(edit self, drip: Drip, shape: Tower, mouth: Mouth) -> Drip? {
   claim every id in 0..tower.pane_count {
     @panes[id].dirt()
       == (old @panes)[id].dirt() + if runs_onto(id, drip, shape, mouth) { 1 } else { 0 }
+  }
+
+  claim every id in 0..tower.pane_count { @panes[id].grime == (old @panes)[id].grime }
+  claim every id in 0..tower.pane_count {
+    every lane in 0..tower.pane_width {
+      @panes[id].streaks[lane]
+        == ((old @panes)[id].streaks[lane] or runs_down(id, lane, drip, shape, mouth))
+    }
   }
 
   if is_caught(drip, shape, mouth) {
@@ -225,6 +238,16 @@ pub fn Wall.tick(edit self, shape: Tower, mouth: Mouth) {
       == (old self).pane(id).dirt() + (old @drips).count(drip => runs_onto(id, drip, shape, mouth))
   }
 
+  // What they leave is runoff, with a streak in each one's lane. No other streak comes or goes.
+  claim every id in 0..tower.pane_count { @pane(id).grime == (old self).pane(id).grime }
+  claim every id in 0..tower.pane_count {
+    every lane in 0..tower.pane_width {
+      @pane(id).streaks[lane]
+        == ((old self).pane(id).streaks[lane]
+          or (old @drips).any(drip => runs_down(id, lane, drip, shape, mouth)))
+    }
+  }
+
   // The bucket gains the whole of each drip that's in its reach, and nothing else.
   claim @deposits.bucket
     == old @deposits.bucket + (old @drips).sum(drip => caught_load(drip, shape, mouth))
@@ -245,6 +268,15 @@ pub fn Wall.tick(edit self, shape: Tower, mouth: Mouth) {
   for at, drip in @drips {
     invariant @deposits.total() + running.sum(each => each.load)
       == old @deposits.total() + @drips[..at].sum(each => each.load)
+
+    // The prover can find this one itself, but only by a long search.
+    invariant every id in 0..tower.pane_count {
+      every lane in 0..tower.pane_width {
+        @deposits.panes[id].streaks[lane]
+          == ((old @deposits).panes[id].streaks[lane]
+            or @drips[..at].any(each => runs_down(id, lane, each, shape, mouth)))
+      }
+    }
 
     if @deposits.run(drip, shape, mouth) is some(moved) { running.push(moved) }
   }

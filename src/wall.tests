@@ -160,3 +160,11 @@ test "a large drip misses no row and no pane on its way to the street" {
   expect wall.dirty() == [(36, 1), (43, 1), (50, 1), (57, 1), (64, 1)]
   expect wall.deposits.street == 1
 }
+
+test "drips that run onto a pane together each leave a unit, and a streak under their gap" {
+  drips = [8, 11, 8].map(column => Drip { spot: Spot { column, row: 2 }, load: 6 })
+  var wall = Wall { ..dirty_at(8, 2), drips, dirt_at_dawn: 20 }
+  wall.run(with_gaps([8, 11]), ticks: 70)
+  expect wall.pane(8).grime == 2 and wall.pane(8).runoff == 3
+  expect wall.pane(8).streaks == [false, true, false, false, true]
+}
