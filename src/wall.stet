@@ -55,6 +55,17 @@ pub fn Wall.on_glass(self) -> Int {
   @deposits.panes.sum(each => each.dirt()) + @drips.sum(drip => drip.load)
 }
 
+// What a wipe from this spot does to a drip that's running.
+spec fn after_wipe(drip: Drip, hand: Spot) -> Drip {
+  is_pushed = drip.spot.pane() is not none and drip.spot.pane() == hand.nearest_pane()
+  if is_pushed { Drip { spot: drip.spot.on_ledge(), load: drip.load } } else { drip }
+}
+
+// The drip that this much dirt makes at a spot, unless there's none.
+spec fn released(load: Size, spot: Spot) -> [Drip] {
+  if load == 0 { [] } else { [Drip { spot, load }] }
+}
+
 // Wipes the pane that's in reach from this spot. What comes off lands on the ledge below, as a
 // drip.
 pub fn Wall.wipe(edit self, hand: Spot) {
@@ -64,12 +75,20 @@ pub fn Wall.wipe(edit self, hand: Spot) {
     before = (old self).pane(id)
     if hand.nearest_pane() == some(id) {
       @pane(id).dirt() == before.dirt() - before.next_wipe()
+        and @pane(id).grime == max(before.grime - pane.wipe_strength, 0)
+        and (@pane(id).is_clean() or @pane(id).streaks == before.streaks)
     } else {
       @pane(id) == before
     }
   }
 
   claim @deposits.bucket == old @deposits.bucket and @deposits.street == old @deposits.street
+
+  // It moves only the drips that are on the wiped pane.
+  claim hand.nearest_pane() is some(wiped)
+    and @drips
+      == (old @drips).map(drip => after_wipe(drip, hand))
+        + released((old self).pane(wiped).next_wipe(), hand.on_ledge())
 
   id = hand.nearest_pane() else never
   load = @deposits.panes[id].wipe()
@@ -287,7 +306,8 @@ pub fn Wall.tick(edit self, shape: Tower, mouth: Mouth) {
 // Tips some of the bucket's dirt out, onto the ledge of this spot's floor.
 pub fn Wall.slop(edit self, spot: Spot) {
   claim @deposits.bucket == max(old @deposits.bucket - max_slop, 0)
-  claim @deposits.panes == old @deposits.panes
+  claim @deposits.panes == old @deposits.panes and @deposits.street == old @deposits.street
+  claim @drips == old @drips + released(min(old @deposits.bucket, max_slop), spot.on_ledge())
 
   load = Load.of(min(@deposits.bucket, max_slop)) else return
   @deposits.bucket -= load

@@ -168,3 +168,19 @@ test "drips that run onto a pane together each leave a unit, and a streak under 
   expect wall.pane(8).grime == 2 and wall.pane(8).runoff == 3
   expect wall.pane(8).streaks == [false, true, false, false, true]
 }
+
+test "a wipe leaves alone the drips on other panes, on uprights and on ledges" {
+  places = [(8, 3), (11, 4), (14, 3), (8, 6), (6, 3), (12, 4), (8, 2), (8, 5)]
+  drips = places.map(((column, row)) => Drip { spot: Spot { column, row }, load: 2, age: 4 })
+  var wall = Wall { ..dirty_at(8, 1), drips, dirt_at_dawn: 17 }
+  wall.wipe(tower.corner(8))
+  expect wall.drips[..2].map(drip => (drip.spot.column, drip.spot.row)) == [(8, 5), (11, 5)]
+  expect wall.drips[2..8] == drips[2..]
+}
+
+test "a slop is at most six units" {
+  clean = dirty_at(0, 0)
+  var wall = Wall { deposits: Deposits { ..clean.deposits, bucket: 13 }, dirt_at_dawn: 13 }
+  for _ in 0..4 { wall.slop(first_pane) }
+  expect wall.drips.map(drip => Int(drip.load)) == [6, 6, 1]
+}
