@@ -3,7 +3,7 @@ import random
 import ./office { Visit, Visitor }
 import ./platform { Direction, Platform, Winches }
 import ./tower { PaneId, Spot, Tower }
-import ./wall { Wall }
+import ./wall { Drip, Wall }
 import ./wind { Gust, Wind }
 
 pub const ticks_per_second = 20
@@ -29,6 +29,51 @@ pub type Shift {
   claim every method {
     if old @now == deadline { identical(self, old self) }
   }
+  // The wall can't be swapped for one with more or less dirt, and the gaps don't move.
+  claim every method {
+    @wall.dirt_at_dawn == old @wall.dirt_at_dawn and @tower.gaps == old @tower.gaps
+  }
+  // **Only a drip spoils a pane,** by running onto it past the bucket.
+  claim every method {
+    every id in 0..tower.pane_count {
+      if @wall.pane(id).dirt() > (old @wall).pane(id).dirt() {
+        any drip in (old @wall).drips { wall.runs_onto(id, drip, @tower, @platform.mouth()) }
+      }
+    }
+  }
+  // Dirt comes off only the pane that the washer is at, and not while it's open.
+  claim every method {
+    every id in 0..tower.pane_count {
+      if @wall.pane(id).dirt() < (old @wall).pane(id).dirt() {
+        id == @target() and not @tower.is_open(id)
+      }
+    }
+  }
+  // **No drip climbs or jumps,** or turns up anywhere but at the washer or the bucket.
+  claim every method {
+    every drip in @wall.drips {
+      @is_by_washer(drip)
+        or @is_by_bucket(drip)
+        or any before in (old @wall).drips { wall.is_at_most_a_step_on(before, drip) }
+    }
+  }
+  // Dirt gets to the street only from the lowest ledge.
+  claim every method {
+    if @wall.deposits.street != old @wall.deposits.street {
+      any drip in (old @wall).drips { drip.spot.row == tower.height - 1 }
+    }
+  }
+
+spec fn Shift.is_by_washer(self, drip: Drip) -> Bool {
+  tower.is_ledge(drip.spot.row) and drip.spot.nearest_pane() == @platform.hand().nearest_pane()
+}
+
+spec fn Shift.is_by_bucket(self, drip: Drip) -> Bool {
+  mouth = @platform.mouth()
+  tower.is_ledge(drip.spot.row)
+    and drip.spot.column == mouth.column
+    and mouth.row - 2 <= drip.spot.row <= mouth.row
+}
 
 pub fn Shift.new(number: u32) -> Shift {
   var rng = random.new(number)
@@ -64,6 +109,9 @@ pub fn Shift.wind(self) -> Wind { wind.at(@gusts, @now) }
 
 // The pane that the washer is at.
 pub fn Shift.target(self) -> PaneId {
+  claim never panics
+  claim some(result) == @platform.hand().nearest_pane()
+
   @platform.hand().nearest_pane() else panic("the washer stops short of the last upright")
 }
 

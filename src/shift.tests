@@ -107,3 +107,22 @@ test "whatever the player does, the three amounts add up to the dirt at dawn" (
     expect work.wall.on_glass() + work.wall.deposits.bucket + work.wall.deposits.street == at_dawn
   }
 }
+
+test "a slop lands at the bucket's stop, on the ledge that's in its reach" {
+  // The left end's row, and the ledge's. The right end is three rows lower.
+  (row, ledge) = each((2, 5), (12, 14), (13, 17), (14, 17), (27, 29))
+  var work = Shift {
+    ..Shift.new(1),
+    tower: Tower { gaps: List.filled(tower.floors, [9]) },
+    wall: Wall.new(List.filled(tower.pane_count, Size(3))),
+  }
+
+  work.wipe()
+  work.run(80)
+  work.platform = Platform.new(row)
+  for _ in 0..3 { work.crank(:right, :down) }
+  while work.wall.drips.is_empty() and not work.is_over() { work.tick() }
+  expect work.wall.drips.map(drip => (drip.spot, drip.load))
+    == [(Spot { column: 39, row: ledge }, 3)]
+  expect work.platform.hand().column < 30
+}

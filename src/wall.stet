@@ -195,7 +195,7 @@ spec fn fallen_load(drip: Drip, shape: Tower, mouth: Mouth) -> Int {
 }
 
 // Whether the drip runs onto this pane in the coming tick.
-spec fn runs_onto(id: Int, drip: Drip, shape: Tower, mouth: Mouth) -> Bool {
+pub spec fn runs_onto(id: Int, drip: Drip, shape: Tower, mouth: Mouth) -> Bool {
   not is_in_reach(drip, shape, mouth)
     and has_waited(drip, shape)
     and route.next_spot(shape, drip.spot) is some(next)
@@ -243,7 +243,7 @@ fn Deposits.run(edit self, drip: Drip, shape: Tower, mouth: Mouth) -> Drip? {
   }
 }
 
-spec fn is_at_most_a_step_on(before: Drip, after: Drip) -> Bool {
+pub spec fn is_at_most_a_step_on(before: Drip, after: Drip) -> Bool {
   fall = after.spot.row - before.spot.row
   fall >= 0
     and fall + (after.spot.column - before.spot.column).abs() <= 1
