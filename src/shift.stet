@@ -1,7 +1,7 @@
 // One morning's work on one tower. It goes forward a tick at a time, and never reads a clock.
 import random
 import ./office { Visit, Visitor }
-import ./platform { Direction, Platform, Winches }
+import ./platform { Direction, Mouth, Platform, Winches }
 import ./tower { PaneId, Spot, Tower }
 import ./wall { Drip, Wall }
 import ./wind { Gust, Wind }
@@ -102,6 +102,9 @@ pub fn Shift.score(self) -> Int? {
 }
 
 pub fn Shift.crank(edit self, winches: Winches, direction: Direction) {
+  claim @is_over() or @platform.is_cranked_from(old @platform, winches, direction)
+  claim identical(self, Shift { ..old self, platform: @platform })
+
   if not @is_over() { @platform.crank(winches, direction) }
 }
 
@@ -115,8 +118,21 @@ pub fn Shift.target(self) -> PaneId {
   @platform.hand().nearest_pane() else panic("the washer stops short of the last upright")
 }
 
+// The wall after the washer has tried the pane that he's at.
+spec fn Shift.wiped(self, before: Wall) -> Wall {
+  var after = copy before
+  if not before.pane(@target()).is_clean() and not @tower.is_open(@target()) {
+    after.wipe(@platform.hand())
+  }
+
+  after
+}
+
 // A wipe that's asked for during another is made when that one ends, so quick taps aren't lost.
 pub fn Shift.wipe(edit self) {
+  claim @wall == if @is_over() or old @stroke > 0 { old @wall } else { @wiped(old @wall) }
+  claim (@platform, @tower, @now) == (old @platform, old @tower, old @now)
+
   if @is_over() { return }
   @has_wipe_waiting = @stroke > 0
   if @stroke > 0 or @wall.pane(@target()).is_clean() or @tower.is_open(@target()) { return }
@@ -140,8 +156,33 @@ fn Shift.move_visitor(edit self) {
   }
 }
 
+// The one ledge that's level with the bucket's mouth, or up to two rows above it.
+spec fn ledge_in_reach(mouth: Mouth) -> Spot {
+  Spot { column: mouth.column, row: mouth.row - (mouth.row + 1) % tower.floor_height }
+}
+
+// The wall from `before`, once the bucket has slopped if it slammed, and each drip has had its
+// tick.
+spec fn Shift.dripped(self, before: Shift) -> Wall {
+  var after = copy before.wall
+  if @platform.has_slammed_since(before.platform) { after.slop(ledge_in_reach(@platform.mouth())) }
+  after.tick(@tower, @platform.mouth())
+  after
+}
+
 pub fn Shift.tick(edit self) {
   claim @now == min(old @now + 1, deadline)
+
+  // The wall changes in no other way than this, so the claims of its methods hold for the game.
+  claim if old @now < deadline {
+    is_wipe_due = old @has_wipe_waiting and old @stroke <= 1
+    @wall == if is_wipe_due { @wiped(@dripped(old self)) } else { @dripped(old self) }
+  }
+
+  claim if old @now < deadline {
+    @platform.left.is_turned_from(old @platform.left)
+      and @platform.right.is_turned_from(old @platform.right)
+  }
 
   if @is_over() { return }
   @move_visitor()
