@@ -7,11 +7,11 @@ const warning = 2 * ticks_per_second
 const duration = 7 * ticks_per_second
 
 // Which window to open, counted from wherever the washer is by then, so that it's in his way.
-pub type Choice = on_his_floor(bay: Int) | under_left_gap | under_right_gap
+pub type Choice = on_his_floor(bay: tower.Bay) | under_left_gap | under_right_gap
 
 pub data Visit { arrives: Int, choice: Choice }
 
-pub data Visitor { pane: PaneId, arrived: Int }
+pub data Visitor { pane: PaneId, arrived: Size }
 
 // The whole morning's visits are drawn at dawn, so a tower has the same ones each time.
 pub fn plan(edit rng: Rng) -> List<Visit> {

@@ -102,6 +102,7 @@ pub fn Shift.score(self) -> Int? {
 }
 
 pub fn Shift.crank(edit self, winches: Winches, direction: Direction) {
+  claim never panics
   claim @is_over() or @platform.is_cranked_from(old @platform, winches, direction)
   claim identical(self, Shift { ..old self, platform: @platform })
 
@@ -130,8 +131,12 @@ spec fn Shift.wiped(self, before: Wall) -> Wall {
 
 // A wipe that's asked for during another is made when that one ends, so quick taps aren't lost.
 pub fn Shift.wipe(edit self) {
+  claim never panics
   claim @wall == if @is_over() or old @stroke > 0 { old @wall } else { @wiped(old @wall) }
   claim (@platform, @tower, @now) == (old @platform, old @tower, old @now)
+  claim every drip in @wall.drips { @is_by_washer(drip) or (old @wall).drips.has(drip) }
+  claim every id in 0..tower.pane_count { @wall.pane(id).dirt() <= (old @wall).pane(id).dirt() }
+  claim @wall.deposits.street == old @wall.deposits.street
 
   if @is_over() { return }
   @has_wipe_waiting = @stroke > 0
@@ -171,6 +176,8 @@ spec fn Shift.dripped(self, before: Shift) -> Wall {
 }
 
 pub fn Shift.tick(edit self) {
+  // The screen's loop undoes a tick that panics, so the clock could stop for good.
+  claim never panics
   claim @now == min(old @now + 1, deadline)
 
   // The wall changes in no other way than this, so the claims of its methods hold for the game.
@@ -193,6 +200,13 @@ pub fn Shift.tick(edit self) {
   }
 
   @wall.tick(@tower, mouth)
+
+  // A slop is too new to have moved, so it's still by the bucket.
+  prove every drip in @wall.drips {
+    @is_by_bucket(drip)
+      or any before in (old @wall).drips { wall.is_at_most_a_step_on(before, drip) }
+  }
+
   if @stroke > 0 { @stroke -= 1 }
   if @has_wipe_waiting { @wipe() }
   @now += 1

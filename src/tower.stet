@@ -14,6 +14,7 @@ pub const height = floors * floor_height
 
 pub type Column = Int where 0 <= it < width
 pub type Row = Int where 0 <= it < height
+pub type Bay = Int where 0 <= it < bays
 
 // Panes are numbered as a page is read, from the top left.
 pub type PaneId = Int where 0 <= it < pane_count

@@ -18,7 +18,7 @@ pub data Deposits { panes: List<Pane>, bucket: Size = 0, street: Size = 0 }
 pub type Wall {
   pub readonly deposits: Deposits,
   pub readonly drips: List<Drip> = [],
-  pub readonly dirt_at_dawn: Int,
+  pub readonly dirt_at_dawn: Size,
 }
   // **Dirt is never made or lost.**
   claim @deposits.total() + @drips.sum(drip => drip.load) == @dirt_at_dawn
@@ -27,6 +27,9 @@ pub type Wall {
 spec fn Deposits.total(self) -> Int {
   @panes.sum(each => each.grime + each.runoff) + @bucket + @street
 }
+
+// No amount can overflow, since all the dirt together fits in a Size.
+spec fn Deposits.has_room_for(self, drip: Drip) -> Bool { @total() + drip.load <= 1 << 56 }
 
 spec fn load_of(drip: Drip?) -> Int {
   if drip is some(running) { running.load } else { 0 }
@@ -111,6 +114,9 @@ table ticks_at_spot(is_ledge: Bool, step: Step) -> Size {
 
 // Moves a drip to its next spot. Returns what's left of it, if any.
 fn Deposits.advance(edit self, drip: Drip, shape: Tower) -> Drip? {
+  proved require @has_room_for(drip)
+
+  claim never panics
   claim @total() + load_of(result) == old @total() + drip.load
   claim if result is some(moved) { some(moved.spot) == route.next_spot(shape, drip.spot) }
 
@@ -210,6 +216,9 @@ spec fn runs_down(id: PaneId, lane: Int, drip: Drip, shape: Tower, mouth: Mouth)
 }
 
 fn Deposits.run(edit self, drip: Drip, shape: Tower, mouth: Mouth) -> Drip? {
+  proved require @has_room_for(drip)
+
+  claim never panics
   claim @total() + load_of(result) == old @total() + drip.load
   claim @bucket == old @bucket + caught_load(drip, shape, mouth)
   claim @street == old @street + fallen_load(drip, shape, mouth)

@@ -11,7 +11,7 @@ pub table Heading | push: Int {
   right           | 2
 }
 
-pub data Gust { starts: Int, heading: Heading }
+pub data Gust { starts: Size, heading: Heading }
 
 pub type Wind = calm | rising(Heading) | blowing(Heading)
 
