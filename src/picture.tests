@@ -29,3 +29,21 @@ test "the smallest picture has the roof and the puddle" {
   text = frame.text()
   expect text.lines()[0].contains("████") and text.lines()[21].trim() == "≈≈≈"
 }
+
+test "with a streak in every lane and a drip on every spot, no streak is hidden at any height" {
+  (columns, rows) = (each(43, 46, 84), each(22..38))
+  var glass = Pane.new(each(0, 4)), drips = List<Drip>(), frame = Frame.new((columns, rows))
+  for lane in 0..5 { glass.stain(lane) }
+  for row in 0..tower.height {
+    for column in 0..tower.width {
+      drips.push(Drip { spot: tower.Spot { column, row }, load: 1 })
+    }
+  }
+
+  deposits = Deposits { panes: List.filled(70, glass), street: 280 }
+  paint(deposits, drips, columns, rows).show(edit frame, 0, 0)
+  expect frame.text().count("║║║║║") == if rows < 36 { 70 } else { 140 }
+  for line in frame.runs() {
+    expect line.all(run => not run.text.contains("║") or run.style.color != run.style.background)
+  }
+}

@@ -204,3 +204,52 @@ test "the map marks a finished pane that a drip has spoiled" {
   for _ in 0..300 { player.app.shift.tick() }
   expect player.shows("!!")
 }
+
+// The columns at which a line of the screen has a streak.
+fn streak_columns(line: Str) -> List<Int> {
+  var columns = List<Int>()
+  for column, glyph in line.char_list() {
+    if glyph == '║' { columns.push(column) }
+  }
+
+  columns
+}
+
+test "on any screen, the final picture has each of the wall's streaks on its floor and in its lane" {
+  var player = Player.new(), streaked = 0
+
+  // He wipes once on each floor on his way down, and lets all the drips run.
+  for _ in 0..10 {
+    player.press(" ggg")
+    for _ in 0..10 { player.app.shift.tick() }
+  }
+
+  player.press("pf")
+  for size in [(72, 22), (73, 23), (80, 24), (110, 35), (111, 36), (72, 37), (250, 70)] {
+    player.session.resize(size)
+    var floor = -1, left = 0
+    for line in player.screen().lines() {
+      // The roof shows where the tower's left edge is, and each ledge ends a floor.
+      if floor == -1 and line.find_bytes("▄".repeat(17)) is some(at) {
+        (floor, left) = (0, line[..at].char_count())
+      } else if line.contains("▄".repeat(43)) or line.contains("█".repeat(43)) {
+        floor += 1
+      } else if 0 <= floor < 10 {
+        var expected = List<Int>()
+        for bay in 0..7 {
+          for lane, is_streaked in player.app.shift.wall.pane(floor * 7 + bay).streaks {
+            if is_streaked { expected.push(left + bay * 6 + 1 + lane) }
+          }
+        }
+
+        expect streak_columns(line) == expected
+        streaked += expected.size
+      }
+    }
+
+    expect floor == 10
+  }
+
+  // A picture with no streaks would show nothing.
+  expect streaked >= 9 * 7
+}
