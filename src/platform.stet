@@ -176,6 +176,7 @@ pub fn Slider.column(self) -> Column {
   // **Nothing falls off the deck.** Even the bucket, which is five columns wide, is inside the
   // ropes.
   claim 0 < result - 2 and result + 2 < tower.width - 1
+  claim (result * parts_per_column - @position).abs() <= parts_per_column / 2
 
   (@position + parts_per_column / 2) / parts_per_column
 }

@@ -122,3 +122,27 @@ test "on a tilt of two rows, the washer reaches every pane of any floor in one s
 
   expect reached == List.filled_by(tower.bays, bay => floor * tower.bays + bay)
 }
+
+test "an open window stops the washer from the right too, and the bucket slams at the left" {
+  var platform = tilted(2), slams = 0
+  platform.run(200)
+  for _ in 0..3 { platform.crank(:right, :up) }
+  platform.run(9)
+  platform.crank(:left, :down)
+  platform.crank(:right, :up)
+  for _ in 0..200 {
+    if platform.tick(open_window: 10) { slams += 1 }
+  }
+
+  expect platform.washer.column() == 24 and platform.bucket.column() == 3 and slams == 1
+}
+
+test "the washer can be lowered to an open window, and can slide away from it" {
+  var platform = Platform.new(2)
+  for _ in 0..3 { platform.crank(:both, :down) }
+  for _ in 0..20 { _ = platform.tick(open_window: 7) }
+  expect platform.hand().nearest_pane() == 7
+  for _ in 0..2 { platform.crank(:right, :down) }
+  for _ in 0..200 { _ = platform.tick(open_window: 7) }
+  expect platform.washer.column() == 39
+}

@@ -126,3 +126,50 @@ test "a slop lands at the bucket's stop, on the ledge that's in its reach" {
     == [(Spot { column: 39, row: ledge }, 3)]
   expect work.platform.hand().column < 30
 }
+
+test "at dawn each pane has 2 to 4 units of grime, and there's no other dirt" (number: u32) {
+  dawn = Shift.new(number).wall
+  expect dawn.deposits.panes.all(glass => 2 <= glass.grime <= 4 and glass.runoff == 0)
+  expect dawn.drips.is_empty() and dawn.deposits.bucket == 0 and dawn.deposits.street == 0
+}
+
+test "a wipe takes half a second, and one of a clean pane takes no time" {
+  (grime, ticks) = each((1, 10), (0, 0))
+  var work = Shift { ..Shift.new(1), wall: Wall.new(List.filled(tower.pane_count, Size(grime))) }
+  work.wipe()
+  expect work.stroke == ticks
+}
+
+test "a gust pushes the washer its own way as hard as two rows of tilt, but not while it rises" {
+  (heading, speed) = each((wind.Heading.left, -6), (wind.Heading.right, 6))
+  var work = Shift { ..Shift.new(1), gusts: [Gust { starts: 100, heading }] }
+  for _ in 0..2 { work.crank(:right, :down) }
+  work.run(40)
+  for _ in 0..2 { work.crank(:right, :up) }
+  work.run(60)
+  expect work.wind() == :blowing(heading) and work.platform.washer.speed == 0
+  work.run(10)
+  expect work.platform.washer.speed == speed
+}
+
+test "a window stops the washer only once it's open, and until it shuts" {
+  (bay, bay_reached) = each((1, 6), (3, 2))
+  var work = Shift { ..Shift.new(1), visits: [Visit { arrives: 0, choice: :on_his_floor(bay) }] }
+  work.crank(:left, :up)
+  work.crank(:right, :down)
+  work.run(180)
+  expect work.target() == bay_reached
+  work.run(100)
+  expect work.target() == 6
+}
+
+test "a clean window scores even if it's open at the deadline" {
+  var work = Shift {
+    ..Shift.new(1),
+    wall: Wall.new(List.filled(tower.pane_count, Size(0))),
+    visits: [Visit { arrives: deadline - 50, choice: :on_his_floor(3) }],
+  }
+
+  work.run(deadline)
+  expect work.tower.open_window == 3 and work.score() == 70
+}

@@ -253,3 +253,12 @@ test "on any screen, the final picture has each of the wall's streaks on its flo
   // A picture with no streaks would show nothing.
   expect streaked >= 9 * 7
 }
+
+test "skipping to the deadline ends the same way as waiting for it" {
+  var player = Player.new()
+  player.press("  ", ticks: 10)
+  var waited = copy player.app.shift
+  while not waited.is_over() { waited.tick() }
+  player.press("pf")
+  expect player.app.shift == waited and waited.wall.streaks() > 0
+}

@@ -44,3 +44,13 @@ test "every gust gives three seconds' warning, and blows for two" (seed: u32) {
       == [Wind.calm, rising, rising, blowing, blowing, :calm]
   }
 }
+
+test "a gust comes every 22 to 38 seconds, all morning" (seed: u32) {
+  var rng = random.new(seed), last = 0
+  for gust in forecast(edit rng) {
+    expect 22 * 20 <= gust.starts - last <= 38 * 20
+    last = gust.starts
+  }
+
+  expect 0 < 240 * 20 - last <= 38 * 20
+}
