@@ -3,6 +3,7 @@
 ## Open questions
 - **What is the "lowest open route"?** SPEC.md gives ledges no heights. Here it's the route that gets lower soonest: straight down if that's open, or else along the ledge to its nearest open gap. A tie goes left.
 - **Where is a running drip's dirt counted?** SPEC.md names three places. A drip is still on the face of the tower, so it counts as on the glass. It can't make dirt, so it leaves one of its own units on each pane that it crosses, and ends when it has none left.
+- **May a slop land above the bucket?** SPEC.md has no slops. One lands on the ledge that the bucket is serving, which is level with its mouth or up to two rows above it. So dirt that was caught just under a ledge can be put back on it. A slop is a new drip, so this isn't taken as a drip that climbs.
 
 ## Rules that must always hold
 1. Dirt is never made or lost. Every unit is on the glass, in the bucket or on the street.
@@ -15,11 +16,11 @@
 ## Other rules
 - Each pane starts with 2 to 4 units of grime. A wipe takes half a second, and removes up to 3 units of grime, or if there's none, 1 unit of runoff. A pane's streaks go with its last unit.
 - One wipe that's asked for during another is made when that one ends. Wiping a clean pane does nothing.
-- A wipe pushes any drip that's running over the pane down to the ledge.
-- A drip creeps two columns a second, and hangs at a gap for 3.5 seconds before it falls. Wind doesn't move it, and drips don't merge.
+- A wipe pushes any drip that's running over the pane down to the ledge, and moves no other.
+- A drip creeps two columns a second, and hangs at a gap for 3.5 seconds before it falls, at 0.3 seconds a row. Wind doesn't move it, and drips don't merge.
 - Every ledge has two gaps, both over glass and neither in an end bay.
 - The bucket catches a hanging or falling drip within two columns of its middle, and up to two rows above its mouth. It never fills. It doesn't scoop drips that are creeping along a ledge.
-- The bucket slops up to 6 units, as a new drip, when it hits a stop at the speed that takes three rows of slope. A gust counts toward that slope.
+- The bucket slops up to 6 units, as a new drip, when it hits a stop at the speed that takes three rows of slope. A gust counts toward that slope. The drip starts in the bucket's column.
 - A winch takes orders at most three rows ahead. If T or G can't turn both winches, it turns neither.
 - A gust comes every 22 to 38 seconds, gives 3 seconds' warning and blows for 2.
 - A window opens every 16 to 28 seconds, on the washer's floor or under one of its gaps (the ground floor's have none). It gives 2 seconds' warning and stays open for 7. It doesn't stop the deck or the bucket, the washer can reach it from above or below, and it scores if it's clean.

@@ -21,13 +21,23 @@ A tilt of one row rolls the bucket alone, and two slide you as well. Three is fa
 To begin, press W and K, and tap Space as you slide. When drips gather at a gap `▽`, ease off to one row and roll the bucket under it.
 
 ## What's proved
-- Dirt is never made or lost: the amounts on the glass, in the bucket and on the street always add up to what was there at dawn.
-- A drip's next spot is straight down if that's open, and otherwise toward its ledge's nearest open gap. It's never higher, and never through a ledge into an open window.
-- A pane gains one unit, and a streak, from each drip that runs onto it, and gains dirt in no other way. A caught drip goes whole into the bucket. When a drip moves, and whether the bucket is in reach, are only tested.
-- The score is the number of panes with no grime and no streak. There's none before the deadline, and the shift doesn't change after it.
-- A winch never moves the other end, and the deck never tilts by more than three rows. That the winches do turn is only tested.
+These hold for every tick, wipe and winch order in a shift, and none of those can panic.
 
-The types of their positions keep the platform on the tower and its load on the deck. Where the compiler can't show that, it's checked at run time.
+- Dirt is never made or lost: the amounts on the glass, in the bucket and on the street always add up to what was there at dawn.
+- Each drip, when its wait at a spot is up, moves one spot: straight down if that's open, and otherwise toward its ledge's nearest open gap. If there's no open gap, it stays. It never climbs, or goes through a ledge into an open window. Only a wipe of the pane that it's on moves it faster, down to that pane's ledge. How long it waits, and which window is open, are only tested.
+- Dirt reaches the street only in a drip that falls through a gap in the lowest ledge.
+- A pane gains one unit from each drip that runs onto it, and a streak in that drip's lane. It gains dirt or streaks in no other way.
+- A pane loses dirt only to a wipe, when the washer is at it and it isn't open. What comes off is a drip on its ledge, and its streaks stay until it's clean. How long a wipe takes, and that a second one is kept waiting, are only tested.
+- The bucket catches, whole, each drip that's hanging or falling within two columns of its middle, from the row of its mouth to two rows above. It catches no other.
+- The bucket loses dirt only when it slams into a stop. That slop is a drip in the bucket's column, on the ledge that's within its reach. How hard a slam has to be, and the limit of six units, are only tested.
+- The score is the number of panes with no grime and no streak. There's none before the deadline, and the shift doesn't change after it. That the deadline is four minutes in is only tested.
+- An order goes only to the winches that it names. It's taken unless it would pass the roof or the pavement, tilt the deck by more than three rows, or get more than three rows ahead. Each end then moves toward its own goal, a third of a row in each tick.
+- The deck stays between the roof and the pavement, and never tilts by more than three rows. The washer and the bucket stay between its ropes.
 
 ## What's only tested
-The keys, the sliding, gusts, the opening of windows, and all that's drawn, including that the final picture shows every streak. Two scripted players check that minding the bucket can score 70, and that ignoring it does worse.
+- All that's drawn, including that the final picture shows every streak, and the score on the screen. The drawing's arithmetic is partly checked at run time.
+- The keys, the pause and the pace of the clock.
+- How the washer and the bucket slide, when gusts blow and windows open, and that an open window stops the washer.
+- Where a new tower's gaps are, and how much grime it has.
+
+Two scripted players check that minding the bucket can score 70, and that ignoring it does worse.
