@@ -27,7 +27,7 @@ These hold for every tick, wipe and winch order in a shift, and none of those ca
 - Each drip, when its wait at a spot is up, moves one spot: straight down if that's open, and otherwise toward its ledge's nearest open gap. If there's no open gap, it stays. It never climbs, or goes through a ledge into an open window. Only a wipe of the pane that it's on moves it faster, down to that pane's ledge. How long it waits, and which window is open, are only tested.
 - Dirt reaches the street only in a drip that falls through a gap in the lowest ledge.
 - A pane gains one unit from each drip that runs onto it, and a streak in that drip's lane. It gains dirt or streaks in no other way.
-- A pane loses dirt only to a wipe, when the washer is at it and it isn't open. What comes off is a drip on its ledge, and its streaks stay until it's clean. How long a wipe takes, and that a second one is kept waiting, are only tested.
+- A pane loses dirt only to a wipe, when the washer is at it and it isn't open. What comes off is a drip on its ledge, and its streaks stay until it's clean. How much a wipe takes off, how long it lasts, and that a second one is kept waiting, are only tested.
 - The bucket catches, whole, each drip that's hanging or falling within two columns of its middle, from the row of its mouth to two rows above. It catches no other.
 - The bucket loses dirt only when it slams into a stop. That slop is a drip in the bucket's column, on the ledge that's within its reach. How hard a slam has to be, and the limit of six units, are only tested.
 - The score is the number of panes with no grime and no streak. There's none before the deadline, and the shift doesn't change after it. That the deadline is four minutes in is only tested.

@@ -215,7 +215,7 @@ fn streak_columns(line: Str) -> List<Int> {
   columns
 }
 
-test "on any screen, the final picture has each of the wall's streaks on its floor and in its lane" {
+test "on screens small and large, the final picture has each of the wall's streaks in its place" {
   var player = Player.new(), streaked = 0
 
   // He wipes once on each floor on his way down, and lets all the drips run.
