@@ -163,6 +163,19 @@ test "a window stops the washer only once it's open, and until it shuts" {
   expect work.target() == 6
 }
 
+test "an open window stops a washer who slides down to it from the floor above" {
+  var work = Shift.new(2)
+  while work.tower.open_window is none { work.tick() }
+  expect work.tower.open_window == 11
+
+  // On this slope, his hand gets down to the window's floor at its first column of glass, 25.
+  for _ in 0..3 { work.crank(:right, :down) }
+  work.run(100)
+  expect work.tower.open_window == 11 and work.platform.hand() == Spot { column: 24, row: 2 }
+  work.run(100)
+  expect work.target() == 13
+}
+
 test "a clean window scores even if it's open at the deadline" {
   var work = Shift {
     ..Shift.new(1),
