@@ -144,6 +144,10 @@ pub spec fn Platform.has_slammed_since(self, before: Platform) -> Bool {
     and (@bucket.position == left_stop or @bucket.position == right_stop)
 }
 
+spec fn Platform.is_at(self, window: tower.PaneId?) -> Bool {
+  window is not none and @hand().nearest_pane() == window
+}
+
 // `push` is the wind's, as so many rows of tilt. Returns whether the bucket has slammed into a
 // stop.
 pub fn Platform.tick(edit self, push: Int = 0, open_window: tower.PaneId? = none) -> Bool {
@@ -153,6 +157,12 @@ pub fn Platform.tick(edit self, push: Int = 0, open_window: tower.PaneId? = none
 
   claim @left.is_turned_from(old @left) and @right.is_turned_from(old @right)
   claim result == @has_slammed_since(old self)
+
+  // **The washer never slides onto an open window,** from any side. Only a winch can take him
+  // there.
+  claim if Platform { ..old self, washer: @washer }.is_at(open_window) {
+    (old self).is_at(open_window)
+  }
 
   slope = @tilt() + push
   (washer_speed, bucket_speed) = top_speeds(slope.abs())

@@ -146,3 +146,34 @@ test "the washer can be lowered to an open window, and can slide away from it" {
   for _ in 0..200 { _ = platform.tick(open_window: 7) }
   expect platform.washer.column() == 39
 }
+
+// Each spot that the washer's hand gets to, as he slides down a deck from its high end.
+fn slide(high_row: Row, tilt: Int, open_window: tower.PaneId?) -> List<Spot> {
+  high = Winch { depth: high_row * steps_per_row, goal: high_row * steps_per_row }
+  low = Winch {
+    depth: high.depth + tilt.abs() * steps_per_row,
+    goal: high.goal + tilt.abs() * steps_per_row,
+  }
+
+  (left, right) = if tilt > 0 { (high, low) } else { (low, high) }
+  start = Slider { position: if tilt > 0 { left_stop } else { right_stop } }
+  var platform = Platform { left, right, washer: start, bucket: start }
+  var trail: List<Spot> = [platform.hand()]
+  for _ in 0..150 {
+    _ = platform.tick(open_window: open_window)
+    trail.push_unique(platform.hand())
+  }
+
+  trail
+}
+
+test "on any slope, an open window stops the washer just short of it, and only if it's in his way" {
+  (high_row, tilt) = (Row(each(4, 5, 6)), each(-3, -2, 2, 3))
+  free = slide(high_row, tilt, none)
+  expect free.size == 37
+  for window in 0..4 * tower.bays {
+    // He can leave a window that he starts at.
+    reached = free.find_where(spot => spot.nearest_pane() == some(window)) else 0
+    expect slide(high_row, tilt, window) == if reached == 0 { free } else { free[..reached] }
+  }
+}

@@ -49,6 +49,13 @@ pub type Shift {
       }
     }
   }
+  // **An open window can't be slid past,** since he can't get to it while the deck hangs still.
+  claim every method {
+    if @tower.is_open(@target()) and @target() != (old self).target() {
+      @platform.left.depth != old @platform.left.depth
+        or @platform.right.depth != old @platform.right.depth
+    }
+  }
   // **No drip climbs or jumps,** or turns up anywhere but at the washer or the bucket.
   claim every method {
     every drip in @wall.drips {
