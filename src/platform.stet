@@ -167,13 +167,11 @@ pub fn Platform.tick(edit self, push: Int = 0, open_window: tower.PaneId? = none
   slope = @tilt() + push
   (washer_speed, bucket_speed) = top_speeds(slope.abs())
   was_speeding = @bucket.speed.abs() >= slop_speed
-  (from, at) = (@washer.position, @hand())
+  (from, was_at) = (@washer.position, @hand().nearest_pane())
   @washer = @washer.slid(washer_speed * slope.sign())
 
-  // He bumps into an open window's sash from either side, but can leave one that opens on him.
-  if open_window is not none
-      and @hand().nearest_pane() == open_window
-      and @hand().column / tower.bay_width != at.column / tower.bay_width {
+  // He bumps into an open window's sash, but can leave one that he's already at.
+  if open_window is not none and @hand().nearest_pane() == open_window and was_at != open_window {
     @washer = Slider { position: from }
   }
 
