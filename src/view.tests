@@ -74,6 +74,29 @@ test "the sidebar has the time, the clean panes and the dirt" {
   expect player.shows("► ▇▇ ::") and player.shows("Tilt ► bucket rolls")
 }
 
+test "each place's dirt is shown under its own name, at work and at the end" {
+  var player = Player.new()
+
+  // He rolls the bucket under one drip, and then lets two more fall from the ground floor.
+  player.press(" k")
+  while player.app.shift.platform.mouth().column < player.app.shift.tower.gaps[0][0] - 1 {
+    player.app.shift.tick()
+  }
+
+  player.press("i")
+  for _ in 0..200 { player.app.shift.tick() }
+  for _ in 0..9 { player.press("ggg", ticks: 9) }
+  player.press(" wk", ticks: 30)
+  player.press(" ")
+  for _ in 0..400 { player.app.shift.tick() }
+  if each(false, true) { player.press("pf") }
+  dirt = player.app.shift.wall
+  (bucket, street) = (dirt.deposits.bucket, dirt.deposits.street)
+  expect bucket > 0 and street > 0 and bucket != street
+  expect player.shows("on the glass {dirt.on_glass()} ")
+  expect player.shows("in the bucket {bucket} ") and player.shows("on the street {street} ")
+}
+
 test "the screen follows the platform down to the street" {
   var player = Player.new()
   for _ in 0..10 {
