@@ -33,11 +33,12 @@ These hold for every tick, wipe and winch order in a shift, and none of those ca
 - The score is the number of panes with no grime and no streak. There's none before the deadline, and the shift doesn't change after it. That the deadline is four minutes in is only tested.
 - An order goes only to the winches that it names. It's taken unless it would pass the roof or the pavement, tilt the deck by more than three rows, or get more than three rows ahead. Each end then moves toward its own goal, a third of a row in each tick.
 - The deck stays between the roof and the pavement, and never tilts by more than three rows. The washer and the bucket stay between its ropes.
+- The washer never slides onto an open window. He's at one only if it opened on him, or a winch took him there.
 
 ## What's only tested
 - All that's drawn, including that the final picture shows every streak, and the score on the screen. The drawing's arithmetic is partly checked at run time.
 - The keys, the pause and the pace of the clock.
-- How the washer and the bucket slide, when gusts blow and windows open, and that an open window stops the washer.
+- How the washer and the bucket slide, when gusts blow and windows open, and that a window stops the washer only when it's in his way.
 - Where a new tower's gaps are, and how much grime it has.
 
 Two scripted players check that minding the bucket can score 70, and that ignoring it does worse.
