@@ -186,3 +186,20 @@ test "a clean window scores even if it's open at the deadline" {
   work.run(deadline)
   expect work.tower.open_window == 3 and work.score() == 70
 }
+
+test "tower 7 has the gaps, grime, gusts and windows that it has always had" {
+  var work = Shift.new(7), windows = List<(Int, Int)>()
+  expect work.tower.gaps.map(gaps => gaps[0]) == [14, 17, 7, 17, 9, 10, 13, 9, 17, 10]
+  expect work.tower.gaps.map(gaps => gaps[1]) == [35, 25, 34, 27, 25, 32, 27, 25, 33, 35]
+  expect work.wall.deposits.panes.map(glass => "{glass.grime}").join("")
+    == "4232324444342434234423443442342423334322223343322242233424434442343424"
+  expect work.gusts.map(gust => gust.starts) == [460, 1020, 1620, 2200, 2860, 3480, 4020, 4480]
+  expect work.gusts.map(gust => gust.heading.push) == [-2, 2, -2, -2, -2, 2, -2, 2]
+  while not work.is_over() {
+    work.tick()
+    if work.visitor is some(visitor) { windows.push_unique((visitor.arrived, visitor.pane)) }
+  }
+
+  expect windows.map(each => each.0) == [420, 880, 1200, 1580, 1980, 2540, 2920, 3420, 3960, 4420]
+  expect windows.map(each => each.1) == [0, 0, 12, 0, 4, 9, 12, 12, 2, 12]
+}
