@@ -29,15 +29,20 @@ pub type Shift {
   claim every method {
     if old @now == deadline { identical(self, old self) }
   }
-  // The wall can't be swapped for one with more or less dirt, and the gaps don't move.
+  // The wall can't be swapped for one with other dirt or another bucket, and the gaps don't move.
   claim every method {
-    @wall.dirt_at_dawn == old @wall.dirt_at_dawn and @tower.gaps == old @tower.gaps
+    @wall.dirt_at_dawn == old @wall.dirt_at_dawn
+      and @wall.bucket_size == old @wall.bucket_size
+      and @tower.gaps == old @tower.gaps
   }
-  // **Only a drip spoils a pane,** by running onto it past the bucket.
+  // **Only a drip spoils a pane,** by running onto it past the bucket, or over a full one.
   claim every method {
     every id in 0..tower.pane_count {
       if @wall.pane(id).dirt() > (old @wall).pane(id).dirt() {
-        any drip in (old @wall).drips { wall.runs_onto(id, drip, @tower, @platform.mouth()) }
+        any drip in (old @wall).drips {
+          wall.runs_onto(id, drip, @tower)
+            and (@wall.is_bucket_full() or not wall.is_in_reach(drip, @tower, @platform.mouth()))
+        }
       }
     }
   }

@@ -15,14 +15,20 @@ pub data Drip { spot: Spot, load: Load, age: Size = 0 }
 pub data Deposits { panes: List<Pane>, bucket: Size = 0, street: Size = 0 }
   where panes.size == tower.pane_count
 
+// `drips` is in the order that they were let go. A bucket that has no size never fills.
 pub type Wall {
   pub readonly deposits: Deposits,
   pub readonly drips: List<Drip> = [],
   pub readonly dirt_at_dawn: Size,
+  pub readonly bucket_size: Size? = none,
 }
   // **Dirt is never made or lost.**
   claim @deposits.total() + @drips.sum(drip => drip.load) == @dirt_at_dawn
-  claim every method { @dirt_at_dawn == old @dirt_at_dawn }
+  // **The bucket never holds more than its size.**
+  claim if @bucket_size is some(size) { @deposits.bucket <= size }
+  claim every method {
+    @dirt_at_dawn == old @dirt_at_dawn and @bucket_size == old @bucket_size
+  }
 
 spec fn Deposits.total(self) -> Int {
   @panes.sum(each => each.grime + each.runoff) + @bucket + @street
@@ -36,14 +42,16 @@ spec fn load_of(drip: Drip?) -> Int {
 }
 
 // `grime` has an amount for each pane.
-pub fn Wall.new(grime: [Size]) -> Wall {
+pub fn Wall.new(grime: [Size], bucket_size: Size? = none) -> Wall {
   require grime.size == tower.pane_count
 
   panes = grime.map(amount => Pane.new(amount))
-  Wall { deposits: Deposits { panes }, dirt_at_dawn: panes.sum(each => each.dirt()) }
+  Wall { deposits: Deposits { panes }, dirt_at_dawn: panes.sum(each => each.dirt()), bucket_size }
 }
 
 pub fn Wall.pane(self, id: PaneId) -> Pane { @deposits.panes[id] }
+
+pub fn Wall.is_bucket_full(self) -> Bool { @bucket_size == some(@deposits.bucket) }
 
 pub fn Wall.clean_panes(self) -> Int { @deposits.panes.count(each => each.is_clean()) }
 
@@ -146,7 +154,7 @@ fn Deposits.advance(edit self, drip: Drip, shape: Tower) -> Drip? {
 
 // The bucket is five columns wide, and takes a drip that's hanging or falling up to two rows above
 // its mouth. So on a level deck, it can serve the gaps of whichever floor the washer is at.
-spec fn is_in_reach(drip: Drip, shape: Tower, mouth: Mouth) -> Bool {
+pub spec fn is_in_reach(drip: Drip, shape: Tower, mouth: Mouth) -> Bool {
   Spot { column, row } = drip.spot
   is_creeping = tower.is_ledge(row) and not shape.open_gaps(row).has(column)
   not is_creeping
@@ -154,7 +162,7 @@ spec fn is_in_reach(drip: Drip, shape: Tower, mouth: Mouth) -> Bool {
     and mouth.row - 2 <= row <= mouth.row
 }
 
-fn is_caught(drip: Drip, shape: Tower, mouth: Mouth) -> Bool {
+fn can_catch(drip: Drip, shape: Tower, mouth: Mouth) -> Bool {
   claim result == is_in_reach(drip, shape, mouth)
 
   route.step_from(shape, drip.spot) == :down
@@ -162,8 +170,51 @@ fn is_caught(drip: Drip, shape: Tower, mouth: Mouth) -> Bool {
     and 0 <= mouth.row - drip.spot.row <= 2
 }
 
-spec fn caught_load(drip: Drip, shape: Tower, mouth: Mouth) -> Int {
-  if is_in_reach(drip, shape, mouth) { drip.load } else { 0 }
+spec fn load_in_reach(drips: [Drip], shape: Tower, mouth: Mouth) -> Int {
+  drips.sum(drip => if is_in_reach(drip, shape, mouth) { drip.load } else { 0 })
+}
+
+// What the bucket holds once it has been offered these drips.
+spec fn Wall.filled(self, drips: [Drip], shape: Tower, mouth: Mouth) -> Int {
+  offered = @deposits.bucket + load_in_reach(drips, shape, mouth)
+  if @bucket_size is some(size) { min(offered, size) } else { offered }
+}
+
+// What the bucket leaves of the oldest `count` drips. Each gets the room that those before it have
+// left, and what doesn't fit is the same drip with a smaller load.
+spec fn Wall.uncaught(self, count: Int, shape: Tower, mouth: Mouth) -> [Drip] {
+  decreases count
+
+  if not 1 <= count <= @drips.size { return [] }
+  (older, drip) = (@uncaught(count - 1, shape, mouth), @drips[count - 1])
+  caught = @filled(@drips[..count], shape, mouth) - @filled(@drips[..count - 1], shape, mouth)
+  if 0 <= caught < drip.load { older + [Drip { ..drip, load: drip.load - caught }] } else { older }
+}
+
+// The drips that get past the bucket in the coming tick.
+spec fn Wall.past_bucket(self, shape: Tower, mouth: Mouth) -> [Drip] {
+  @uncaught(@drips.size, shape, mouth)
+}
+
+fn Wall.catch_drips(edit self, shape: Tower, mouth: Mouth) {
+  claim @deposits.bucket == (old self).filled(old @drips, shape, mouth)
+  claim @drips == (old self).past_bucket(shape, mouth)
+  claim @deposits.panes == old @deposits.panes and @deposits.street == old @deposits.street
+
+  var missed = List<Drip>()
+  for drip in @drips {
+    offered = if can_catch(drip, shape, mouth) { drip.load } else { 0 }
+    caught = if @bucket_size is some(size) {
+      min(offered, size - @deposits.bucket)
+    } else {
+      offered
+    }
+
+    @deposits.bucket += caught
+    if Load.of(drip.load - caught) is some(load) { missed.push(Drip { ..drip, load }) }
+  }
+
+  @drips = missed
 }
 
 spec fn has_waited(drip: Drip, shape: Tower) -> Bool {
@@ -176,9 +227,9 @@ fn is_due_to_move(drip: Drip, shape: Tower) -> Bool {
   drip.age + 1 >= ticks_at_spot(tower.is_ledge(drip.spot.row), route.step_from(shape, drip.spot))
 }
 
-// What's left of a drip after the coming tick. It pays a unit for each pane that it runs onto.
-spec fn after_tick(drip: Drip, shape: Tower, mouth: Mouth) -> Drip? {
-  if is_in_reach(drip, shape, mouth) { return none }
+// What's left of a drip after the coming tick, once it's past the bucket. It pays a unit for each
+// pane that it runs onto.
+spec fn after_tick(drip: Drip, shape: Tower) -> Drip? {
   if not has_waited(drip, shape) { return Drip { ..drip, age: drip.age + 1 } }
   next = try route.next_spot(shape, drip.spot)
   if next.pane() is none or next.pane() == drip.spot.pane() {
@@ -190,20 +241,15 @@ spec fn after_tick(drip: Drip, shape: Tower, mouth: Mouth) -> Drip? {
 
 // What a drip puts on the street in the coming tick. The only way there is an open gap in the
 // ground floor's ledge.
-spec fn fallen_load(drip: Drip, shape: Tower, mouth: Mouth) -> Int {
+spec fn fallen_load(drip: Drip, shape: Tower) -> Int {
   is_at_last_gap =
     drip.spot.row == tower.height - 1 and shape.gaps[tower.floors - 1].has(drip.spot.column)
-  if is_at_last_gap and has_waited(drip, shape) and not is_in_reach(drip, shape, mouth) {
-    drip.load
-  } else {
-    0
-  }
+  if is_at_last_gap and has_waited(drip, shape) { drip.load } else { 0 }
 }
 
-// Whether the drip runs onto this pane in the coming tick.
-pub spec fn runs_onto(id: Int, drip: Drip, shape: Tower, mouth: Mouth) -> Bool {
-  not is_in_reach(drip, shape, mouth)
-    and has_waited(drip, shape)
+// Whether the drip runs onto this pane in the coming tick, if it gets past the bucket.
+pub spec fn runs_onto(id: Int, drip: Drip, shape: Tower) -> Bool {
+  has_waited(drip, shape)
     and route.next_spot(shape, drip.spot) is some(next)
     and next.pane() is some(entered)
     and entered == id
@@ -211,38 +257,32 @@ pub spec fn runs_onto(id: Int, drip: Drip, shape: Tower, mouth: Mouth) -> Bool {
 }
 
 // Whether it does so in this lane, which is the one under the gap that it falls through.
-spec fn runs_down(id: PaneId, lane: Int, drip: Drip, shape: Tower, mouth: Mouth) -> Bool {
-  runs_onto(id, drip, shape, mouth) and drip.spot.column == tower.corner(id).column + lane
+spec fn runs_down(id: PaneId, lane: Int, drip: Drip, shape: Tower) -> Bool {
+  runs_onto(id, drip, shape) and drip.spot.column == tower.corner(id).column + lane
 }
 
-fn Deposits.run(edit self, drip: Drip, shape: Tower, mouth: Mouth) -> Drip? {
+fn Deposits.run(edit self, drip: Drip, shape: Tower) -> Drip? {
   proved require @has_room_for(drip)
 
   claim never panics
   claim @total() + load_of(result) == old @total() + drip.load
-  claim @bucket == old @bucket + caught_load(drip, shape, mouth)
-  claim @street == old @street + fallen_load(drip, shape, mouth)
-  claim result == after_tick(drip, shape, mouth)
+  claim @bucket == old @bucket
+  claim @street == old @street + fallen_load(drip, shape)
+  claim result == after_tick(drip, shape)
   claim if result is some(moved) {
     moved.spot == drip.spot or some(moved.spot) == route.next_spot(shape, drip.spot)
   }
 
   claim every id in 0..tower.pane_count {
-    @panes[id].dirt()
-      == (old @panes)[id].dirt() + if runs_onto(id, drip, shape, mouth) { 1 } else { 0 }
+    @panes[id].dirt() == (old @panes)[id].dirt() + if runs_onto(id, drip, shape) { 1 } else { 0 }
   }
 
   claim every id in 0..tower.pane_count { @panes[id].grime == (old @panes)[id].grime }
   claim every id in 0..tower.pane_count {
     every lane in 0..tower.pane_width {
       @panes[id].streaks[lane]
-        == ((old @panes)[id].streaks[lane] or runs_down(id, lane, drip, shape, mouth))
+        == ((old @panes)[id].streaks[lane] or runs_down(id, lane, drip, shape))
     }
-  }
-
-  if is_caught(drip, shape, mouth) {
-    @bucket += drip.load
-    return none
   }
 
   if is_due_to_move(drip, shape) {
@@ -260,10 +300,12 @@ pub spec fn is_at_most_a_step_on(before: Drip, after: Drip) -> Bool {
 }
 
 pub fn Wall.tick(edit self, shape: Tower, mouth: Mouth) {
+  spec missed = (old self).past_bucket(shape, mouth)
+
   // **Only drips spoil a pane,** and each one that runs onto it does.
   claim every id in 0..tower.pane_count {
     @pane(id).dirt()
-      == (old self).pane(id).dirt() + (old @drips).count(drip => runs_onto(id, drip, shape, mouth))
+      == (old self).pane(id).dirt() + missed.count(drip => runs_onto(id, drip, shape))
   }
 
   // What they leave is runoff, with a streak in each one's lane. No other streak comes or goes.
@@ -272,41 +314,41 @@ pub fn Wall.tick(edit self, shape: Tower, mouth: Mouth) {
     every lane in 0..tower.pane_width {
       @pane(id).streaks[lane]
         == ((old self).pane(id).streaks[lane]
-          or (old @drips).any(drip => runs_down(id, lane, drip, shape, mouth)))
+          or missed.any(drip => runs_down(id, lane, drip, shape)))
     }
   }
 
-  // The bucket gains the whole of each drip that's in its reach, and nothing else.
-  claim @deposits.bucket
-    == old @deposits.bucket + (old @drips).sum(drip => caught_load(drip, shape, mouth))
+  // The bucket gains all that's in its reach, or as much as fits, and nothing else.
+  claim @deposits.bucket == (old self).filled(old @drips, shape, mouth)
 
   // The street gains only what falls through the lowest ledge.
-  claim @deposits.street
-    == old @deposits.street + (old @drips).sum(drip => fallen_load(drip, shape, mouth))
+  claim @deposits.street == old @deposits.street + missed.sum(drip => fallen_load(drip, shape))
 
   // **Each drip keeps to its route,** until it is caught, spent or on the street.
-  claim @drips == (old @drips).filter_map(drip => after_tick(drip, shape, mouth))
+  claim @drips == missed.filter_map(drip => after_tick(drip, shape))
 
   // Whatever the route is, no drip climbs, jumps or grows.
   claim every drip in @drips {
     any before in old @drips { is_at_most_a_step_on(before, drip) }
   }
 
+  @catch_drips(shape, mouth)
+  spec settled = @deposits
   var running = List<Drip>()
   for at, drip in @drips {
     invariant @deposits.total() + running.sum(each => each.load)
-      == old @deposits.total() + @drips[..at].sum(each => each.load)
+      == settled.total() + @drips[..at].sum(each => each.load)
 
     // The prover can find this one itself, but only by a long search.
     invariant every id in 0..tower.pane_count {
       every lane in 0..tower.pane_width {
         @deposits.panes[id].streaks[lane]
-          == ((old @deposits).panes[id].streaks[lane]
-            or @drips[..at].any(each => runs_down(id, lane, each, shape, mouth)))
+          == (settled.panes[id].streaks[lane]
+            or @drips[..at].any(each => runs_down(id, lane, each, shape)))
       }
     }
 
-    if @deposits.run(drip, shape, mouth) is some(moved) { running.push(moved) }
+    if @deposits.run(drip, shape) is some(moved) { running.push(moved) }
   }
 
   @drips = running

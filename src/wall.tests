@@ -184,3 +184,38 @@ test "a slop is at most six units" {
   for _ in 0..4 { wall.slop(first_pane) }
   expect wall.drips.map(drip => Int(drip.load)) == [6, 6, 1]
 }
+
+// A clean wall with these drips on it, and a bucket that holds `bucket` units out of `size`.
+fn with_bucket(bucket: Size, size: Size?, take drips: List<Drip> = []) -> Wall {
+  deposits = Deposits { ..dirty_at(0, 0).deposits, bucket }
+  Wall { deposits, drips, dirt_at_dawn: bucket + drips.sum(drip => drip.load), bucket_size: size }
+}
+
+const top_gap = Spot { column: 8, row: 2 }
+const under_top_gap = Mouth { column: 8, row: 3 }
+
+test "the bucket takes as much as fits, oldest first, and the rest goes on waiting" {
+  (bucket, loads_left) = each((15, [0, 0]), (16, [0, 1]), (17, [0, 2]), (18, [1, 2]), (20, [3, 2]))
+
+  // The older drip got to the gap later, so its wait there is the shorter.
+  drips = [Drip { spot: top_gap, load: 3, age: 5 }, Drip { spot: top_gap, load: 2, age: 40 }]
+  var wall = with_bucket(bucket, 20, drips)
+  wall.tick(with_gaps([8]), under_top_gap)
+  expect wall.deposits.bucket == 20 and wall.is_bucket_full()
+  expect wall.drips.map(drip => (Int(drip.load), Int(drip.age)))
+    == [(loads_left[0], 6), (loads_left[1], 41)].filter(left => left.0 > 0)
+  expect wall.drips.all(drip => drip.spot == top_gap)
+}
+
+test "what doesn't fit of a drip that's due to fall, falls in that same tick" {
+  var wall = with_bucket(19, 20, [Drip { spot: top_gap, load: 3, age: 69 }])
+  wall.tick(with_gaps([8]), under_top_gap)
+  expect wall.deposits.bucket == 20 and wall.dirty() == [(8, 1)]
+  expect wall.drips == [Drip { spot: Spot { column: 8, row: 3 }, load: 1 }]
+}
+
+test "a bucket that has no size never fills" {
+  var wall = with_bucket(200, none, [Drip { spot: top_gap, load: 3 }])
+  wall.tick(with_gaps([8]), under_top_gap)
+  expect wall.deposits.bucket == 203 and not wall.is_bucket_full()
+}
