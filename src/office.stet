@@ -7,22 +7,24 @@ const warning = 2 * ticks_per_second
 const duration = 7 * ticks_per_second
 
 // Which window to open, counted from wherever the washer is by then, so that it's in his way.
-pub type Choice = on_his_floor(bay: tower.Bay) | under_left_gap | under_right_gap
+pub type Choice = on_his_floor(bay: tower.Bay) | under_gap(from_left: Size)
 
 pub data Visit { arrives: Int, choice: Choice }
 
 pub data Visitor { pane: PaneId, arrived: Size }
 
-// The whole morning's visits are drawn at dawn, so a tower has the same ones each time.
-pub fn plan(edit rng: Rng) -> List<Visit> {
+// The whole morning's visits are drawn at dawn, so a tower has the same ones each time. About half
+// are under a gap.
+pub fn plan(edit rng: Rng, gaps_per_ledge: tower.GapCount = 2) -> List<Visit> {
   var visits = List<Visit>(), arrives = 0
   loop {
     arrives += rng.between(16, 28) * ticks_per_second
     if arrives >= shift.deadline { return visits }
-    choice: Choice = match rng.below(4) {
-      0 => :under_left_gap
-      1 => :under_right_gap
-      else => :on_his_floor(rng.below(tower.bays))
+    drawn = rng.below(2 * gaps_per_ledge)
+    choice: Choice = if drawn < gaps_per_ledge {
+      :under_gap(drawn)
+    } else {
+      :on_his_floor(rng.below(tower.bays))
     }
 
     visits.push(Visit { arrives, choice })
@@ -34,8 +36,7 @@ pub fn Choice.pane(self, shape: Tower, hand: Spot) -> PaneId? {
   gaps = shape.gaps_below(hand.row)
   column = match self {
     :on_his_floor(bay) => return hand.row / tower.floor_height * tower.bays + bay
-    :under_left_gap => try gaps.min()
-    :under_right_gap => try gaps.max()
+    :under_gap(from_left) => try gaps.sorted().get(from_left)
   }
 
   Spot { column, row: hand.row }.on_ledge().pane_below()

@@ -14,6 +14,17 @@ test "the window is on the washer's floor or under one of its gaps, but not unde
   shape.gaps[floor] = [32, 8]
   hand = Spot { column: 20, row: floor * 3 + row }
   expect Choice.on_his_floor(6).pane(shape, hand) == floor * 7 + 6
-  expect Choice.under_left_gap.pane(shape, hand) == PaneId.of(floor * 7 + 8)
-  expect Choice.under_right_gap.pane(shape, hand) == PaneId.of(floor * 7 + 12)
+  expect Choice.under_gap(0).pane(shape, hand) == PaneId.of(floor * 7 + 8)
+  expect Choice.under_gap(1).pane(shape, hand) == PaneId.of(floor * 7 + 12)
+}
+
+test "windows open under each of a ledge's gaps, however many it has" (count: tower.GapCount) {
+  var rng = random.new(1), plugged = List<Int>()
+  for _ in 0..10 {
+    for visit in plan(edit rng, count) {
+      if visit.choice is :under_gap(from_left) { plugged.push_unique(from_left) }
+    }
+  }
+
+  expect plugged.sorted() == List.filled_by(count, gap => gap)
 }

@@ -80,7 +80,7 @@ test "a window that opens under a gap sends the runoff to the other one" {
     ..Shift.new(1),
     tower: Tower { gaps: List.filled(tower.floors, [3, 15]) },
     wall: Wall.new(List.filled_by(tower.pane_count, id => Size(if id == 0 { 1 } else { 0 }))),
-    visits: [Visit { arrives: 0, choice: :under_left_gap }],
+    visits: [Visit { arrives: 0, choice: :under_gap(0) }],
   }
 
   work.run(41)

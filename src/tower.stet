@@ -96,12 +96,21 @@ fn gap_in_bays(edit rng: Rng, first: Int, last: Int) -> Column {
   rng.between(first, last) * bay_width + rng.between(1, pane_width)
 }
 
-// Every ledge gets a gap in each half, so there's always a choice of where to put the bucket.
-// None is in an end bay, where a bucket left at its stop would catch everything.
-pub fn Tower.generate(edit rng: Rng) -> Tower {
+pub type GapCount = Int where 1 <= it <= 3
+
+// For each of a ledge's gaps, the first and last bay that it can be in. They're spread out, so that
+// two never share a bay. None is in an end bay, where a bucket left at its stop would catch
+// everything.
+table gap_bays(gaps: GapCount) -> List<(Int, Int)> {
+  1    => [(1, 5)]
+  2    => [(1, 2), (4, 5)]
+  else => [(1, 2), (3, 3), (4, 5)]
+}
+
+pub fn Tower.generate(edit rng: Rng, gaps_per_ledge: GapCount = 2) -> Tower {
   var gaps = List<List<Column>>()
   for _ in 0..floors {
-    gaps.push([gap_in_bays(edit rng, 1, 2), gap_in_bays(edit rng, 4, 5)])
+    gaps.push(gap_bays(gaps_per_ledge).map(((first, last)) => gap_in_bays(edit rng, first, last)))
   }
 
   Tower { gaps }

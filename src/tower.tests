@@ -21,3 +21,14 @@ test "every ledge has a gap in each half, over glass and away from the ends" (se
     expect gaps.all(gap => 6 < gap < 36 and gap % 6 != 0)
   }
 }
+
+test "a ledge has as many gaps as were asked for, over glass and each in an inner bay of its own" (
+  seed: u32,
+  count: GapCount,
+) {
+  var rng = random.new(seed)
+  for gaps in Tower.generate(edit rng, count).gaps {
+    expect gaps.size == count and Set.of(gaps.map(gap => gap / 6)).size == count
+    expect gaps.all(gap => 6 < gap < 36 and gap % 6 != 0)
+  }
+}

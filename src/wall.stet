@@ -9,7 +9,7 @@ const max_slop = 6
 type Load = Size where it >= 1
 
 // `age` is how many ticks the drip has been at this spot.
-pub data Drip { spot: Spot, load: Load, age: Size = 0 }
+pub data Drip { spot: Spot, load: Load, age: Size = 0, is_poured: Bool = false }
 
 // Dirt that has come to rest.
 pub data Deposits { panes: List<Pane>, bucket: Size = 0, street: Size = 0 }
@@ -69,12 +69,12 @@ pub fn Wall.on_glass(self) -> Int {
 // What a wipe from this spot does to a drip that's running.
 spec fn after_wipe(drip: Drip, hand: Spot) -> Drip {
   is_pushed = drip.spot.pane() is not none and drip.spot.pane() == hand.nearest_pane()
-  if is_pushed { Drip { spot: drip.spot.on_ledge(), load: drip.load } } else { drip }
+  if is_pushed { Drip { ..drip, spot: drip.spot.on_ledge(), age: 0 } } else { drip }
 }
 
 // The drip that this much dirt makes at a spot, unless there's none.
-spec fn released(load: Size, spot: Spot) -> [Drip] {
-  if load == 0 { [] } else { [Drip { spot, load }] }
+spec fn released(load: Size, spot: Spot, is_poured: Bool) -> [Drip] {
+  if load == 0 { [] } else { [Drip { spot, load, is_poured }] }
 }
 
 // Wipes the pane that's in reach from this spot. What comes off lands on the ledge below, as a
@@ -99,14 +99,14 @@ pub fn Wall.wipe(edit self, hand: Spot) {
   claim hand.nearest_pane() is some(wiped)
     and @drips
       == (old @drips).map(drip => after_wipe(drip, hand))
-        + released((old self).pane(wiped).next_wipe(), hand.on_ledge())
+        + released((old self).pane(wiped).next_wipe(), hand.on_ledge(), is_poured: false)
 
   id = hand.nearest_pane() else never
   load = @deposits.panes[id].wipe()
 
   // The squeegee pushes running drips off too, or one would finish crossing and leave no streak.
   for edit drip in @drips {
-    if drip.spot.pane() == some(id) { drip = Drip { spot: drip.spot.on_ledge(), load: drip.load } }
+    if drip.spot.pane() == some(id) { drip = Drip { ..drip, spot: drip.spot.on_ledge(), age: 0 } }
   }
 
   if load > 0 { @drips.push(Drip { spot: hand.on_ledge(), load }) }
@@ -146,18 +146,20 @@ fn Deposits.advance(edit self, drip: Drip, shape: Tower) -> Drip? {
 
   if tower.is_ledge(drip.spot.row) and next.pane() is some(id) {
     @panes[id].stain(next.lane())
-    return Drip { spot: next, load: try Load.of(drip.load - 1) }
+    return Drip { ..drip, spot: next, load: try Load.of(drip.load - 1), age: 0 }
   }
 
-  Drip { spot: next, load: drip.load }
+  Drip { ..drip, spot: next, age: 0 }
 }
 
 // The bucket is five columns wide, and takes a drip that's hanging or falling up to two rows above
-// its mouth. So on a level deck, it can serve the gaps of whichever floor the washer is at.
+// its mouth. So on a level deck, it can serve the gaps of whichever floor the washer is at. A drip
+// that was poured out of it is never in its reach.
 pub spec fn is_in_reach(drip: Drip, shape: Tower, mouth: Mouth) -> Bool {
   Spot { column, row } = drip.spot
   is_creeping = tower.is_ledge(row) and not shape.open_gaps(row).has(column)
   not is_creeping
+    and not drip.is_poured
     and mouth.column - 2 <= column <= mouth.column + 2
     and mouth.row - 2 <= row <= mouth.row
 }
@@ -165,7 +167,8 @@ pub spec fn is_in_reach(drip: Drip, shape: Tower, mouth: Mouth) -> Bool {
 fn can_catch(drip: Drip, shape: Tower, mouth: Mouth) -> Bool {
   claim result == is_in_reach(drip, shape, mouth)
 
-  route.step_from(shape, drip.spot) == :down
+  not drip.is_poured
+    and route.step_from(shape, drip.spot) == :down
     and (drip.spot.column - mouth.column).abs() <= 2
     and 0 <= mouth.row - drip.spot.row <= 2
 }
@@ -233,10 +236,10 @@ spec fn after_tick(drip: Drip, shape: Tower) -> Drip? {
   if not has_waited(drip, shape) { return Drip { ..drip, age: drip.age + 1 } }
   next = try route.next_spot(shape, drip.spot)
   if next.pane() is none or next.pane() == drip.spot.pane() {
-    return Drip { spot: next, load: drip.load }
+    return Drip { ..drip, spot: next, age: 0 }
   }
 
-  if drip.load == 1 { none } else { Drip { spot: next, load: drip.load - 1 } }
+  if drip.load == 1 { none } else { Drip { ..drip, spot: next, load: drip.load - 1, age: 0 } }
 }
 
 // What a drip puts on the street in the coming tick. The only way there is an open gap in the
@@ -358,9 +361,21 @@ pub fn Wall.tick(edit self, shape: Tower, mouth: Mouth) {
 pub fn Wall.slop(edit self, spot: Spot) {
   claim @deposits.bucket == max(old @deposits.bucket - max_slop, 0)
   claim @deposits.panes == old @deposits.panes and @deposits.street == old @deposits.street
-  claim @drips == old @drips + released(min(old @deposits.bucket, max_slop), spot.on_ledge())
+  claim @drips
+    == old @drips + released(min(old @deposits.bucket, max_slop), spot.on_ledge(), is_poured: false)
 
   load = Load.of(min(@deposits.bucket, max_slop)) else return
   @deposits.bucket -= load
   @drips.push(Drip { spot: spot.on_ledge(), load })
+}
+
+// Empties the bucket onto the ledge of this spot's floor, as one drip.
+pub fn Wall.pour(edit self, spot: Spot) {
+  claim @deposits.bucket == 0
+  claim @deposits.panes == old @deposits.panes and @deposits.street == old @deposits.street
+  claim @drips == old @drips + released(old @deposits.bucket, spot.on_ledge(), is_poured: true)
+
+  load = Load.of(@deposits.bucket) else return
+  @deposits.bucket = 0
+  @drips.push(Drip { spot: spot.on_ledge(), load, is_poured: true })
 }

@@ -219,3 +219,40 @@ test "a bucket that has no size never fills" {
   wall.tick(with_gaps([8]), under_top_gap)
   expect wall.deposits.bucket == 203 and not wall.is_bucket_full()
 }
+
+test "pouring makes one drip of all that's in the bucket, and none of an empty one" {
+  var wall = with_bucket(13, 20)
+  for _ in 0..2 { wall.pour(first_pane) }
+  expect wall.deposits.bucket == 0
+  expect wall.drips == [Drip { spot: first_pane.on_ledge(), load: 13, is_poured: true }]
+}
+
+test "a poured drip gets past a bucket that follows it all the way down" {
+  var wall = with_bucket(20, 20)
+  wall.pour(Spot { column: 10, row: 2 })
+  while wall.drips is [drip] {
+    wall.tick(with_gaps([8]), Mouth { column: 8, row: drip.spot.row + 1 })
+    expect wall.deposits.bucket == 0
+  }
+
+  expect wall.dirty().size == 9 and wall.deposits.street == 11
+}
+
+test "a poured drip that a wipe pushes still isn't caught, but the runoff that it left is" {
+  var wall = with_bucket(20, 20)
+  wall.pour(top_gap)
+  wall.run(with_gaps([8]), ticks: 70)
+  wall.wipe(Spot { column: 8, row: 4 })
+  wall.tick(with_gaps([8]), Mouth { column: 8, row: 6 })
+  expect wall.deposits.bucket == 1
+  expect wall.drips
+    == [Drip { spot: Spot { column: 8, row: 5 }, load: 19, age: 1, is_poured: true }]
+}
+
+test "a slop from a full bucket is an ordinary drip, which it can catch again" {
+  var wall = with_bucket(20, 20)
+  wall.slop(top_gap)
+  expect wall.deposits.bucket == 14
+  wall.tick(with_gaps([8]), under_top_gap)
+  expect wall.deposits.bucket == 20 and wall.drips.is_empty()
+}
