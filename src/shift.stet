@@ -1,5 +1,6 @@
 // One morning's work on one tower. It goes forward a tick at a time, and never reads a clock.
 import random
+import ./day { Day }
 import ./office { Visit, Visitor }
 import ./platform { Direction, Mouth, Platform, Winches }
 import ./tower { PaneId, Spot, Tower }
@@ -10,9 +11,10 @@ pub const ticks_per_second = 20
 pub const ticks_per_wipe = 10
 pub const deadline = 240 * ticks_per_second
 
-// A tower's number is the seed of all that's random about it.
+// A tower's number is the seed of all that's random about it. A single tower has no day.
 pub type Shift {
   pub readonly number: u32,
+  pub readonly day: Day?,
   pub readonly tower: Tower,
   pub readonly platform: Platform,
   pub readonly wall: Wall,
@@ -35,6 +37,7 @@ pub type Shift {
       and @wall.bucket_size == old @wall.bucket_size
       and @tower.gaps == old @tower.gaps
   }
+  claim every method { @day == old @day }
   // **Only a drip spoils a pane,** by running onto it past the bucket, or over a full one.
   claim every method {
     every id in 0..tower.pane_count {
@@ -87,17 +90,25 @@ spec fn Shift.is_by_bucket(self, drip: Drip) -> Bool {
     and mouth.row - 2 <= drip.spot.row <= mouth.row
 }
 
-pub fn Shift.new(number: u32) -> Shift {
+pub fn Shift.new(number: u32) -> Shift { Shift.at_dawn(number, none) }
+
+pub fn Shift.for_day(today: Day) -> Shift { Shift.at_dawn(today.tower_number, today) }
+
+fn Shift.at_dawn(number: u32, today: Day?) -> Shift {
+  claim result.day == today and result.wall.bucket_size == today?.bucket_size
+
   var rng = random.new(number)
-  shape = Tower.generate(edit rng)
+  gaps = today?.gaps else 2
+  shape = Tower.generate(edit rng, gaps)
   grime = List.filled_by(tower.pane_count, _ => Size(rng.between(2, 4)))
   Shift {
     number,
+    day: today,
     tower: shape,
     platform: Platform.new(tower.pane_height),
-    wall: Wall.new(grime),
+    wall: Wall.new(grime, today?.bucket_size),
     gusts: wind.forecast(edit rng),
-    visits: office.plan(edit rng),
+    visits: office.plan(edit rng, gaps),
   }
 }
 
@@ -178,6 +189,28 @@ spec fn ledge_in_reach(mouth: Mouth) -> Spot {
   Spot { column: mouth.column, row: mouth.row - (mouth.row + 1) % tower.floor_height }
 }
 
+// A spot on the floor whose ledge the bucket is serving, which is where it slops and pours.
+fn spill_spot(mouth: Mouth) -> Spot {
+  claim result.on_ledge() == ledge_in_reach(mouth)
+
+  Spot { column: mouth.column, row: mouth.row - 2 }
+}
+
+spec fn Shift.poured(self, before: Wall) -> Wall {
+  var after = copy before
+  after.pour(ledge_in_reach(@platform.mouth()))
+  after
+}
+
+// A single tower's bucket can't be poured.
+pub fn Shift.pour(edit self) {
+  claim never panics
+  claim @wall == if @is_over() or @day is none { old @wall } else { @poured(old @wall) }
+  claim identical(self, Shift { ..old self, wall: @wall })
+
+  if @day is not none and not @is_over() { @wall.pour(spill_spot(@platform.mouth())) }
+}
+
 // The wall from `before`, once the bucket has slopped if it slammed, and each drip has had its
 // tick.
 spec fn Shift.dripped(self, before: Shift) -> Wall {
@@ -207,10 +240,7 @@ pub fn Shift.tick(edit self) {
   @move_visitor()
   has_slammed = @platform.tick(@wind().push(), @tower.open_window)
   mouth = @platform.mouth()
-  if has_slammed {
-    @wall.slop(Spot { column: mouth.column, row: mouth.row - 2 })
-  }
-
+  if has_slammed { @wall.slop(spill_spot(mouth)) }
   @wall.tick(@tower, mouth)
 
   // A slop is too new to have moved, so it's still by the bucket.

@@ -1,3 +1,5 @@
+import ./route
+
 fn Shift.run(edit self, ticks: Int) {
   for _ in 0..ticks { @tick() }
 }
@@ -89,18 +91,20 @@ test "a window that opens under a gap sends the runoff to the other one" {
   expect work.wall.pane(7).is_clean() and work.wall.pane(9).dirt() == 1
 }
 
-type Move = crank(Winches, Direction) | wipe | wait(u8)
+type Move = crank(Winches, Direction) | wipe | pour | wait(u8)
 
 test "whatever the player does, the three amounts add up to the dirt at dawn" (
   number: u32,
+  today: Day?,
   moves: List<Move>,
 ) {
-  var work = Shift.new(number)
+  var work = Shift.at_dawn(number, today)
   at_dawn = work.wall.on_glass()
   for move in moves {
     match move {
       :crank(winches, direction) => work.crank(winches, direction)
       :wipe => work.wipe()
+      :pour => work.pour()
       :wait(ticks) => work.run(ticks)
     }
 
@@ -202,4 +206,151 @@ test "tower 7 has the gaps, grime, gusts and windows that it has always had" {
 
   expect windows.map(each => each.0) == [420, 880, 1200, 1580, 1980, 2540, 2920, 3420, 3960, 4420]
   expect windows.map(each => each.1) == [0, 0, 12, 0, 4, 9, 12, 12, 2, 12]
+}
+
+test "each day has the gaps, the bucket and the pass mark of its terms" {
+  (today, gaps, size, mark) = each(
+    (Day.monday, 1, 60, 40),
+    (Day.tuesday, 2, 50, 50),
+    (Day.wednesday, 2, 40, 56),
+    (Day.thursday, 3, 30, 60),
+    (Day.friday, 3, 20, 63),
+  )
+
+  work = Shift.for_day(today)
+  expect work.tower.gaps.all(ledge => ledge.size == gaps) and work.wall.bucket_size == Size(size)
+  expect today.is_passed_by(mark) and not today.is_passed_by(mark - 1)
+}
+
+// Leaves `units` in the bucket and no other dirt, by wiping one pane right over the bucket.
+fn Shift.fill_bucket(edit self, units: Size) {
+  grime = List.filled_by(tower.pane_count, id => if id == 0 { units } else { Size(0) })
+  @wall = Wall.new(grime, @wall.bucket_size)
+  while not @wall.pane(0).is_clean() { @wall.wipe(Spot { column: 3, row: 1 }) }
+  @wall.tick(Tower { gaps: List.filled(tower.floors, [3]) }, Mouth { column: 3, row: 3 })
+  expect @wall.deposits.bucket == units
+}
+
+// A day with no gusts and no visitors.
+fn quiet(today: Day) -> Shift { Shift { ..Shift.for_day(today), gusts: [], visits: [] } }
+
+fn Shift.hang_bucket_at(edit self, column: Int) {
+  @crank(:right, if column > @platform.mouth().column { :down } else { :up })
+  while (@platform.mouth().column - column).abs() > 1 { @tick() }
+  @crank(:right, if @platform.right.goal > @platform.left.goal { :up } else { :down })
+  @run(20)
+}
+
+// For each floor, the dirt on its panes and their streaks.
+fn Shift.marks_by_floor(self) -> List<(Int, Int)> {
+  @wall.deposits.panes.chunks(tower.bays).map(
+    panes => (
+      panes.sum(glass => glass.dirt()),
+      panes.sum(glass => glass.streaks.count(is_streaked => is_streaked)),
+    )
+  )
+}
+
+test "on Friday, a bucket with 18 takes two units of the older of two drips, and delays neither" {
+  var work = quiet(:friday)
+  gap = Spot { column: work.tower.gaps[0][1], row: 2 }
+
+  // Six wipes of the first pane fill the bucket, and then two of the gap's pane let go 3 and 2.
+  grime =
+    List.filled_by(tower.pane_count, id => Size(if id == 0 { 18 } else if id == 3 { 5 } else { 0 }))
+  work.wall = Wall.new(grime, work.wall.bucket_size)
+  for _ in 0..6 { work.wall.wipe(Spot { column: 3, row: 1 }) }
+  work.wall.tick(Tower { gaps: List.filled(tower.floors, [3]) }, Mouth { column: 3, row: 3 })
+  for _ in 0..2 {
+    work.wall.wipe(gap)
+    work.run(5)
+  }
+
+  var no_bucket = copy work
+  expect work.wall.deposits.bucket == 18 and work.wall.drips.map(drip => Int(drip.load)) == [3, 2]
+  work.hang_bucket_at(gap.column)
+  expect work.wall.deposits.bucket == 20 and work.wall.is_bucket_full()
+  expect work.wall.drips.map(drip => (drip.spot, Int(drip.load))) == [(gap, 1), (gap, 2)]
+  no_bucket.run(work.now - no_bucket.now)
+  while work.wall.drips.any(drip => drip.spot == gap) {
+    work.tick()
+    no_bucket.tick()
+    expect work.wall.drips.count(drip => drip.spot == gap)
+      == no_bucket.wall.drips.count(drip => drip.spot == gap)
+  }
+
+  work.run(deadline)
+  expect work.wall.pane(10).dirt() == 2 and work.wall.deposits.street == 0
+  expect work.marks_by_floor().map(marks => marks.0) == [0, 2, 1, 0, 0, 0, 0, 0, 0, 0]
+}
+
+test "20 units poured at a gap in the top ledge streak nine panes, and 11 reach the street" {
+  var work = quiet(:friday)
+  work.hang_bucket_at(work.tower.gaps[0][1])
+  work.fill_bucket(20)
+  work.pour()
+  while not work.is_over() {
+    expect work.wall.deposits.bucket == 0
+    work.tick()
+  }
+
+  expect work.marks_by_floor() == [(0, 0)] + List.filled(9, (1, 1))
+  expect work.wall.deposits.street == 11
+}
+
+test "pouring twice at the pavement makes one drip, and all of it reaches the street" {
+  var work = quiet(:friday)
+  for _ in 0..30 {
+    work.crank(:both, :down)
+    work.run(3)
+  }
+
+  work.fill_bucket(20)
+  for _ in 0..2 { work.pour() }
+  expect work.platform.mouth().row == 31
+  expect work.wall.drips.map(drip => (drip.spot.row, Int(drip.load))) == [(29, 20)]
+  work.run(deadline)
+  expect work.score() == 70 and work.wall.deposits.street == 20
+}
+
+test "a single tower's bucket holds more than any day's, and can't be poured" {
+  var work = Shift.new(7)
+  work.fill_bucket(61)
+  before = work
+  work.pour()
+  expect work == before
+}
+
+test "on Monday, drips stay where they are while a window plugs their ledge's only gap" {
+  var work = Shift { ..quiet(:monday), visits: [Visit { arrives: 0, choice: :under_gap(0) }] }
+  gap = Spot { column: work.tower.gaps[0][0], row: 2 }
+
+  // Once the visitor has come, the bucket is put out of the way.
+  work.tick()
+  work.platform = Platform.new(20)
+  for hand in [gap, tower.corner(0), tower.corner(6)] { work.wall.wipe(hand) }
+  work.run(41)
+  stopped = work.wall.drips.map(drip => drip.spot)
+  expect stopped.size == 3 and work.tower.open_window == gap.pane_below()
+  while work.tower.open_window is not none {
+    expect work.wall.drips.map(drip => drip.spot) == stopped
+    work.tick()
+  }
+
+  while work.wall.drips.any(drip => drip.spot.row == 2) { work.tick() }
+  expect work.wall.pane(gap.pane_below() else panic("it's over glass")).runoff == 3
+}
+
+test "on Thursday, a drip halfway between a ledge's middle and right gaps takes the middle one" {
+  var ties = 0
+  shape = Shift.for_day(:thursday).tower
+  for floor, gaps in shape.gaps {
+    if (gaps[1] + gaps[2]) % 2 == 1 { continue }
+    var spot = Spot { column: (gaps[1] + gaps[2]) / 2, row: floor * 3 + 2 }
+    while route.next_spot(shape, spot) is some(next) and next.row == spot.row { spot = next }
+    expect spot.column == gaps[1]
+    ties += 1
+  }
+
+  expect ties > 0
 }
