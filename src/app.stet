@@ -1,31 +1,81 @@
 // The state of the interface. This module knows nothing about the screen.
+import ./day { Day }
+import ./platform { Direction, Winches }
 import ./shift { Shift }
+import ./week { Week }
 
-pub type Stage = briefing | working | paused | finished
+pub type Stage = board | briefing | working | paused | finished
 
-pub type App { pub shift: Shift, has_begun: Bool = false, is_paused: Bool = false }
+// There's no week when single towers are played.
+pub type App {
+  pub readonly shift: Shift,
+  pub readonly week: Week? = none,
+  is_at_board: Bool = false,
+  has_begun: Bool = false,
+  is_paused: Bool = false,
+}
+  // **I can't play a day until I've passed the one before.**
+  claim if @shift.day is some(today) {
+    @week is some(contract) and every earlier: Day {
+      if Int(earlier) < Int(today) { contract.record.has_passed(earlier) }
+    }
+  }
 
 pub fn App.new(number: u32) -> App { App { shift: Shift.new(number) } }
 
+// Monday's tower stands behind the board.
+pub fn App.at_board(take contract: Week) -> App {
+  App { shift: Shift.for_day(:monday), week: contract, is_at_board: true }
+}
+
 pub fn App.stage(self) -> Stage {
+  if @is_at_board { return :board }
   if @shift.is_over() { return :finished }
   if not @has_begun { return :briefing }
   if @is_paused { :paused } else { :working }
+}
+
+// Goes to this day's briefing, unless it's locked.
+pub fn App.start_day(edit self, today: Day) {
+  if @week is some(contract) and contract.record.status(today) != :locked {
+    self = App { shift: Shift.for_day(today), week: contract }
+  }
 }
 
 pub fn App.resume(edit self) { (@has_begun, @is_paused) = (true, false) }
 
 pub fn App.pause(edit self) { @is_paused = true }
 
+pub fn App.crank(edit self, winches: Winches, direction: Direction) {
+  @shift.crank(winches, direction)
+}
+
+pub fn App.wipe(edit self) { @shift.wipe() }
+
+pub fn App.pour(edit self) { @shift.pour() }
+
+// This is the only way that a shift reaches nine, so a day's score is recorded here.
+pub fn App.tick(edit self) {
+  if @shift.is_over() { return }
+  @shift.tick()
+  if @shift.score() is some(score) and @shift.day is some(today) and edit @week is some(contract) {
+    contract.finish(today, score)
+  }
+}
+
 // Lets the rest of the morning go by with no more work. Drips still run, so stopping early can't
 // save a pane that they'd have spoiled.
 pub fn App.knock_off(edit self) {
   claim @shift.is_over()
 
-  while not @shift.is_over() { @shift.tick() }
+  while not @shift.is_over() { @tick() }
 }
 
-pub fn App.retry(edit self) { self = App.new(@shift.number) }
+pub fn App.retry(edit self) {
+  if @shift.day is some(today) { @start_day(today) } else { self = App.new(@shift.number) }
+}
 
-// The last tower is followed by the first.
-pub fn App.next_tower(edit self) { self = App.new(@shift.number +% 1) }
+// A day is followed by the board, and a single tower by the next, or the last by the first.
+pub fn App.move_on(edit self) {
+  self = if @week is some(contract) { App.at_board(contract) } else { App.new(@shift.number +% 1) }
+}

@@ -1,4 +1,5 @@
 // A simple player, for other tests. Like a person, he presses at most four keys a second.
+import ./app { App }
 import ./platform { Direction, Winches }
 import ./route
 import ./shift { Shift }
@@ -78,4 +79,26 @@ pub fn next_order(work: Shift, habits: Habits = Habits {}) -> Order {
   }
 
   if habits.uses_bucket and chase_drip(work) is some(order) { order } else { wash(work) }
+}
+
+fn score_if_skipped(work: Shift) -> Int {
+  var rest = copy work
+  while not rest.is_over() { rest.tick() }
+  rest.wall.clean_panes()
+}
+
+// Leaves the briefing, and works until skipping to nine would score exactly this.
+pub fn work_up_to(edit game: App, score: Int) {
+  game.resume()
+  while game.shift.wall.clean_panes() < score or score_if_skipped(game.shift) != score {
+    expect not game.shift.is_over()
+    match next_order(game.shift) {
+      :crank(winches, direction) => game.crank(winches, direction)
+      :wipe => game.wipe()
+      :pour => game.pour()
+      :rest => {}
+    }
+
+    for _ in 0..ticks_per_key { game.tick() }
+  }
 }

@@ -28,6 +28,7 @@ pub fn show(edit app: App) {
   ui.with_size((columns, rows) => {
     if columns < min_columns or rows < min_rows { return ask_for_room() }
     match app.stage() {
+      :board => tower_canvas(app.shift, :fill)
       :briefing => {
         tower_canvas(app.shift, :fill)
         briefing(edit app)
@@ -53,16 +54,16 @@ fn ask_for_room() {
 
 fn handle_work(edit app: App) {
   for (letter, winches, direction) in winch_keys {
-    if is_typed(letter) { app.shift.crank(winches, direction) }
+    if is_typed(letter) { app.crank(winches, direction) }
   }
 
-  if ui.is_pressed(:up) { app.shift.crank(:right, :up) }
-  if ui.is_pressed(:down) { app.shift.crank(:right, :down) }
-  if ui.is_pressed(:char(' ')) { app.shift.wipe() }
+  if ui.is_pressed(:up) { app.crank(:right, :up) }
+  if ui.is_pressed(:down) { app.crank(:right, :down) }
+  if ui.is_pressed(:char(' ')) { app.wipe() }
 
   // Q is next to W, so it takes a second press to quit.
   if is_typed('p') or is_typed('q') or ui.is_pressed(:escape) { app.pause() }
-  if ui.every("tick", tick) { app.shift.tick() }
+  if ui.every("tick", tick) { app.tick() }
 }
 
 // Puts a picture and its sidebar side by side, in the middle of a wide screen.
@@ -152,7 +153,7 @@ fn results(edit app: App) {
   })
 
   if is_typed('r') { app.retry() }
-  if is_typed('n') { app.next_tower() }
+  if is_typed('n') { app.move_on() }
   if is_typed('q') { ui.quit() }
 }
 

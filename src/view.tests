@@ -60,7 +60,7 @@ test "Space wipes, and the runoff streaks the floor below" {
   player.press("  ", ticks: 10)
   expect player.app.shift.wall.pane(0).is_clean() and player.screen().contains("●")
   expect not player.screen().contains(scene.streak)
-  for _ in 0..300 { player.app.shift.tick() }
+  for _ in 0..300 { player.app.tick() }
   expect player.screen().contains(scene.streak)
 }
 
@@ -80,15 +80,15 @@ test "each place's dirt is shown under its own name, at work and at the end" {
   // He rolls the bucket under one drip, and then lets two more fall from the ground floor.
   player.press(" k")
   while player.app.shift.platform.mouth().column < player.app.shift.tower.gaps[0][0] - 1 {
-    player.app.shift.tick()
+    player.app.tick()
   }
 
   player.press("i")
-  for _ in 0..200 { player.app.shift.tick() }
+  for _ in 0..200 { player.app.tick() }
   for _ in 0..9 { player.press("ggg", ticks: 9) }
   player.press(" wk", ticks: 30)
   player.press(" ")
-  for _ in 0..400 { player.app.shift.tick() }
+  for _ in 0..400 { player.app.tick() }
   if each(false, true) { player.press("pf") }
   dirt = player.app.shift.wall
   (bucket, street) = (dirt.deposits.bucket, dirt.deposits.street)
@@ -153,17 +153,17 @@ test "after the deadline, R plays the same tower and N the next" {
 
 test "a gust is announced before it blows" {
   var player = Player.new()
-  while player.app.shift.wind() == :calm { player.app.shift.tick() }
+  while player.app.shift.wind() == :calm { player.app.tick() }
   expect player.shows("Gust coming")
-  for _ in 0..60 { player.app.shift.tick() }
+  for _ in 0..60 { player.app.tick() }
   expect player.shows("GUST!")
 }
 
 test "someone is seen at a window before it opens" {
   var player = Player.new()
-  while (player.app.shift.visitor?.pane else 0) == 0 { player.app.shift.tick() }
+  while (player.app.shift.visitor?.pane else 0) == 0 { player.app.tick() }
   expect player.shows("☺") and not player.shows("‾")
-  for _ in 0..40 { player.app.shift.tick() }
+  for _ in 0..40 { player.app.tick() }
   expect player.shows("‾")
 }
 
@@ -178,7 +178,7 @@ test "the final picture has as many streaks as the sidebar counts, even on the s
 
 test "the washer doesn't hide the warning at his own window" {
   var player = Player.new()
-  while player.app.shift.visitor is none { player.app.shift.tick() }
+  while player.app.shift.visitor is none { player.app.tick() }
   expect player.app.shift.visitor?.pane == player.app.shift.target()
   expect player.shows("! ☻ !")
 }
@@ -188,9 +188,9 @@ test "the bucket shows how much it has caught" {
   dirt = player.app.shift.wall.pane(0).dirt()
   gap = player.app.shift.tower.gaps[0][0]
   player.press("  k")
-  while player.app.shift.platform.mouth().column < gap - 1 { player.app.shift.tick() }
+  while player.app.shift.platform.mouth().column < gap - 1 { player.app.tick() }
   player.press("i")
-  for _ in 0..200 { player.app.shift.tick() }
+  for _ in 0..200 { player.app.tick() }
   expect player.shows("\\~~{dirt}/")
 }
 
@@ -203,7 +203,7 @@ test "a whole shift of random keys can be drawn, and ends in a score" (seed: u32
   while not player.app.shift.is_over() {
     key = rng.choice(["w", "s", "i", "k", "t", "g", "g", " ", " "]) else never
     player.press(key)
-    for _ in 0..rng.below(100) { player.app.shift.tick() }
+    for _ in 0..rng.below(100) { player.app.tick() }
   }
 
   expect player.shows("Score {player.app.shift.wall.clean_panes()} of 70")
@@ -222,9 +222,9 @@ test "the map marks a finished pane that a drip has spoiled" {
   player.press("  ggg", ticks: 20)
   gap = player.app.shift.tower.gaps[0][0]
   player.press("wk")
-  while player.app.shift.target() % 7 < gap / 6 { player.app.shift.tick() }
+  while player.app.shift.target() % 7 < gap / 6 { player.app.tick() }
   player.press("si  ")
-  for _ in 0..300 { player.app.shift.tick() }
+  for _ in 0..300 { player.app.tick() }
   expect player.shows("!!")
 }
 
@@ -244,7 +244,7 @@ test "on screens small and large, the final picture has each of the wall's strea
   // He wipes once on each floor on his way down, and lets all the drips run.
   for _ in 0..10 {
     player.press(" ggg")
-    for _ in 0..10 { player.app.shift.tick() }
+    for _ in 0..10 { player.app.tick() }
   }
 
   player.press("pf")
