@@ -12,6 +12,7 @@ pub const grime: Color = :rgb(165, 135, 85)
 pub const streak: Color = :rgb(70, 35, 5)
 pub const rust: Color = :rgb(175, 80, 10)
 pub const drip: Color = :rgb(255, 175, 0)
+pub const poured: Color = :rgb(255, 135, 255)
 pub const deck: Color = :rgb(255, 225, 60)
 pub const overalls: Color = :rgb(200, 30, 45)
 pub const skin: Color = :rgb(255, 225, 190)

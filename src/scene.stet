@@ -68,13 +68,9 @@ pub fn paint_pane(edit canvas: Canvas, glass: Pane, column: Int, row: Int) {
 }
 
 pub fn paint_drip(edit canvas: Canvas, drip: Drip, row: Int) {
-  canvas.paint(
-    drip.spot.column,
-    row,
-    if drip.load > 1 { "●" } else { "•" },
-    palette.drip,
-    palette.streak,
-  )
+  glyph = if drip.is_poured { "◆" } else if drip.load > 1 { "●" } else { "•" }
+  ink = if drip.is_poured { palette.poured } else { palette.drip }
+  canvas.paint(drip.spot.column, row, glyph, ink, palette.streak)
 }
 
 // The puddle spreads from the middle of the pavement, by a column for each two units.
@@ -148,7 +144,12 @@ fn paint_platform(edit canvas: Canvas, shape: Tower, deck: Platform) {
 }
 
 // The amount is written on the bucket, so a catch or a slop shows where the player is looking.
-fn paint_bucket(edit canvas: Canvas, mouth: Mouth, dirt: Size) {
+fn paint_bucket(edit canvas: Canvas, mouth: Mouth, face: Wall) {
+  if face.is_bucket_full() {
+    return canvas.paint(mouth.column - 2, mouth.row, "FULL!", palette.text, palette.alarm)
+  }
+
+  dirt = face.deposits.bucket
   canvas.paint(mouth.column - 2, mouth.row, `\___/`, palette.text, palette.bucket)
   if dirt > 0 {
     canvas.paint(mouth.column - 1, mouth.row, "{dirt}".pad_start(3, '~'), palette.drip)
@@ -219,7 +220,7 @@ pub fn paint(work: Shift, columns: Size, rows: Size) -> Canvas {
   paint_puddle(edit canvas, work.wall.deposits.street, tower.height)
   paint_wind(edit canvas, work.wind(), work.now)
   paint_platform(edit canvas, work.tower, work.platform)
-  paint_bucket(edit canvas, work.platform.mouth(), work.wall.deposits.bucket)
+  paint_bucket(edit canvas, work.platform.mouth(), work.wall)
   paint_washer(edit canvas, work)
   for drip in work.wall.drips { paint_drip(edit canvas, drip, drip.spot.row) }
   canvas

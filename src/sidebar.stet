@@ -1,10 +1,12 @@
 // The clock, a map of the whole face, and where the dirt is.
 import extra/term_ui as ui
 import extra/tui { Run, Style }
+import ./day { Day }
 import ./palette
 import ./pane { Pane }
 import ./shift { Shift }
 import ./tower
+import ./week { Outcome }
 
 pub const width = 26
 
@@ -17,7 +19,7 @@ pub const key_style = Style { color: palette.drip, bold: true }
 
 pub fn show(work: Shift) {
   ui.column(width: :fixed(width), padding: (1, 0), () => {
-    ui.label("Tower {work.number}", style: strong)
+    heading(work)
     clock(work)
     ui.label("")
     figure("Clean panes", "{work.wall.clean_panes()} of {tower.pane_count}")
@@ -30,22 +32,54 @@ pub fn show(work: Shift) {
 }
 
 // Takes the place of `show` beside the final picture.
-pub fn show_result(work: Shift, points: Int) {
+pub fn show_result(work: Shift, points: Int, outcome: Outcome?) {
   ui.column(width: :fixed(width), padding: (1, 0), () => {
-    ui.label("Tower {work.number}", style: strong)
+    heading(work)
     ui.label("9:00 am. Offices open.")
     ui.label("")
     figure("Score", "{points} of {tower.pane_count}")
     ui.progress_bar(points, tower.pane_count, style: Style { color: palette.glass })
-    ui.text(verdict(points), style: Style { italic: true })
+    if work.day is some(today) {
+      day_result(today, points, outcome else panic("a day is recorded as it reaches nine"))
+    } else {
+      ui.text(verdict(points), style: Style { italic: true })
+    }
+
     ui.label("")
     figure("Streaks", "{work.wall.streaks()}")
     dirt(work)
     ui.label("")
-    for (key, action) in [("R", "this tower again"), ("N", "next tower"), ("Q", "quit")] {
+    (again, next) = if work.day is none {
+      ("this tower again", "next tower")
+    } else {
+      ("this day again", "back to the board")
+    }
+
+    for (key, action) in [("R", again), ("N", next), ("Q", "quit")] {
       ui.styled_text([Run { text: key, style: key_style }, Run { text: " {action}" }])
     }
   })
+}
+
+fn heading(work: Shift) {
+  today = work.day else return ui.label("Tower {work.number}", style: strong)
+  ui.row(() => {
+    ui.label(today.title, style: strong)
+    ui.label("Pass mark {today.pass_mark}", align: :right, width: :fill)
+  })
+}
+
+fn day_result(today: Day, points: Int, outcome: Outcome) {
+  if today.is_passed_by(points) {
+    ui.label("Passed!", style: strong)
+  } else {
+    ui.label("{(today.pass_mark - points).with_noun("pane", "panes")} short.", style: strong)
+  }
+
+  ui.label(if outcome.is_new_best { "A new best!" } else { "Not a new best." })
+  if outcome.why_not_saved is some(reason) {
+    ui.text("Not saved: {reason}.", style: Style { color: palette.alarm, bold: true })
+  }
 }
 
 table verdict(points: Int) -> Str {
@@ -59,7 +93,8 @@ table verdict(points: Int) -> Str {
 
 fn dirt(work: Shift) {
   figure("Dirt on the glass", "{work.wall.on_glass()}")
-  figure("     in the bucket", "{work.wall.deposits.bucket}")
+  out_of = if work.wall.bucket_size is some(size) { "/{size}" } else { "" }
+  figure("     in the bucket", "{work.wall.deposits.bucket}{out_of}")
   figure("     on the street", "{work.wall.deposits.street}")
 }
 

@@ -2,6 +2,7 @@
 import extra/term_ui as ui
 import extra/tui { Run, Style }
 import ./app { App }
+import ./day { Day }
 import ./picture
 import ./platform { Direction, Winches }
 import ./scene
@@ -12,6 +13,7 @@ const tick = 1s / shift.ticks_per_second
 const min_columns = 72
 const min_rows = picture.min_rows
 const max_columns = 110
+const game_title = "Drips on the Tower"
 
 const winch_keys: List<(Char, Winches, Direction)> = [
   ('w', :left, :up),
@@ -60,6 +62,7 @@ fn handle_work(edit app: App) {
   if ui.is_pressed(:up) { app.crank(:right, :up) }
   if ui.is_pressed(:down) { app.crank(:right, :down) }
   if ui.is_pressed(:char(' ')) { app.wipe() }
+  if is_typed('b') { app.pour() }
 
   // Q is next to W, so it takes a second press to quit.
   if is_typed('p') or is_typed('q') or ui.is_pressed(:escape) { app.pause() }
@@ -89,13 +92,15 @@ fn workplace(work: Shift) {
     sidebar.show(work)
   })
 
-  key_line([
+  var keys: List<(Str, Str)> = [
     ("W/S", "left winch"),
     ("I/K", "right winch"),
     ("T/G", "both"),
     ("Space", "wipe"),
-    ("P", "pause"),
-  ])
+  ]
+  if work.day is not none { keys.push(("B", "pour")) }
+  keys.push(("P", "pause"))
+  key_line(keys)
 }
 
 fn key_line(keys: [(Str, Str)]) {
@@ -109,7 +114,8 @@ fn key_line(keys: [(Str, Str)]) {
 }
 
 fn briefing(edit app: App) {
-  ui.dialog("briefing", "Drips on the Tower", width: :fixed(min_columns), gap: 1, () => {
+  title = app.shift.day?.title else game_title
+  ui.dialog("briefing", title, width: :fixed(min_columns), gap: 1, () => {
     ui.text("The offices open at nine. Every pane that's clean then is a point.")
     ui.text("""
       W and S raise and lower the left end, and I and K the right.
@@ -125,10 +131,28 @@ fn briefing(edit app: App) {
       Lean two rows into a gust to hold your place. An open window ☺
       stops you sliding past, and plugs the gap above it.
       """)
+    if app.shift.day is some(today) {
+      terms(today)
+    } else {
+      ui.text("For five harder and harder mornings, start the game with --week.")
+    }
+
     key_line([("Space", "start"), ("Q", "quit")])
     if ui.is_pressed(:char(' ')) or ui.is_pressed(:enter) { app.resume() }
     if is_typed('q') { ui.quit() }
   })
+}
+
+fn terms(today: Day) {
+  gaps = today.gaps.with_noun("gap", "gaps")
+  ui.text(
+    "Score {today.pass_mark} to pass. Each ledge has {gaps}, and the bucket holds {today.bucket_size}.",
+    style: Style { bold: true },
+  )
+  ui.text("""
+    A full bucket catches nothing. B pours it all out on the ledge, as
+    one drip ◆ that streaks the panes below and can't be caught.
+    """)
 }
 
 fn pause_menu(edit app: App) {
@@ -149,7 +173,7 @@ fn results(edit app: App) {
       picture.paint(dirt.deposits, dirt.drips, frame.columns, frame.rows).show(edit frame, 0, 0)
     })
 
-    sidebar.show_result(app.shift, points)
+    sidebar.show_result(app.shift, points, app.week?.outcome)
   })
 
   if is_typed('r') { app.retry() }

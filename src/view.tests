@@ -1,6 +1,13 @@
 // A Session runs the view with no terminal.
 
+import io
 import random
+import system { FakeDisk }
+import ./record_file { RecordFile }
+import ./scripted
+import ./week { Week }
+
+with Fs, Disk, FileInfo, FileControl = FakeDisk.new()
 
 type Player { app: App, session: ui.Session }
 
@@ -284,4 +291,106 @@ test "skipping to the deadline ends the same way as waiting for it" {
   while not waited.is_over() { waited.tick() }
   player.press("pf")
   expect player.app.shift == waited and waited.wall.streaks() > 0
+}
+
+// A player at the board on the smallest screen, whose record has these best scores.
+fn Player.in_week(best_scores: Str) -> Player {
+  io.save("week.json", "\{\"best_scores\":[{best_scores}]}")
+  app = App.at_board(Week.open(RecordFile.at("week.json")))
+  Player { app, session: ui.Session.new((min_columns, min_rows)) }
+}
+
+// A player at a day's briefing, who has just managed to pass every day.
+fn Player.on(today: Day) -> Player {
+  var player = Player.in_week("40,50,56,60,63")
+  player.app.start_day(today)
+  player
+}
+
+// Types the scripted player's next key, and waits for the one after.
+fn Player.follow_script(edit self) {
+  match scripted.next_order(@app.shift) {
+    :crank(winches, direction) => {
+      key = winch_keys.first_where(each => (each.1, each.2) == (winches, direction))
+        else panic("it has a key")
+      @press("{key.0}")
+    }
+    :wipe => @press(" ")
+    :pour => @press("b")
+    :rest => {}
+  }
+
+  for _ in 0..scripted.ticks_per_key { @app.tick() }
+}
+
+test "a day's briefing gives its terms and explains pouring, on the smallest screen" {
+  (today, terms) = each(
+    (Day.monday, "Score 40 to pass. Each ledge has 1 gap, and the bucket holds 60."),
+    (Day.friday, "Score 63 to pass. Each ledge has 3 gaps, and the bucket holds 20."),
+  )
+
+  var player = Player.on(today)
+  expect player.shows(today.title) and player.shows(terms) and player.shows("B pours it all out")
+  expect player.shows("The offices open")
+    and player.shows("Space start")
+    and not player.shows("--week")
+}
+
+test "a single tower's briefing mentions --week, and its screens don't mention pouring" {
+  var player = Player { app: App.new(7), session: ui.Session.new((min_columns, min_rows)) }
+  expect player.shows("--week") and player.shows("Space start") and not player.shows("pour")
+  player.press(" ")
+  expect player.shows("Tower 7") and not player.shows("pour") and not player.shows("Pass mark")
+}
+
+test "B does nothing on a single tower" {
+  var player = Player.new()
+  while player.app.shift.wall.deposits.bucket == 0 { player.follow_script() }
+  before = player.app.shift
+  player.press("b")
+  expect player.app.shift == before
+}
+
+test "the bucket shows when it's full, and B pours it out as a drip that looks different" {
+  var player = Player.on(:friday)
+  player.press(" ")
+  expect player.shows("Friday Pass mark 63") and player.shows("in the bucket 0/20")
+  expect player.shows("W/S left winch I/K right winch T/G both Space wipe B pour P pause")
+  while player.app.shift.wall.deposits.bucket < 20 {
+    expect not player.shows("FULL")
+    player.follow_script()
+  }
+
+  expect player.shows("FULL!") and player.shows("in the bucket 20/20") and not player.shows("◆")
+  player.press("pbp")
+  expect player.shows("FULL!")
+  player.press(each("b", "B"))
+  expect player.shows("in the bucket 0/20") and player.shows("◆") and not player.shows("FULL")
+}
+
+test "a day's result says whether it's a pass and whether it's a new best, and R plays it again" {
+  (score, pass, best) = each(
+    (39, "1 pane short.", "Not a new best."),
+    (40, "Passed!", "Not a new best."),
+    (41, "Passed!", "A new best!"),
+  )
+
+  var player = Player.on(:monday)
+  scripted.work_up_to(edit player.app, score)
+  player.press("pf")
+  expect player.shows("Score {score} of 70") and player.shows(pass) and player.shows(best)
+  expect not player.shows("Not saved")
+  player.press("r")
+  expect player.app.stage() == :briefing and player.app.shift == Shift.for_day(:monday)
+}
+
+test "a save that fails is reported beside the result, with room left for the keys" {
+  var player = Player.on(:wednesday)
+  io.save("week.json", "hello")
+  player.press(" pf")
+  expect player.shows("56 panes short.") and player.shows("Not saved: the record")
+  expect player.shows("N back to the board") and player.shows("Q quit")
+  io.remove("week.json")
+  player.press("r pf")
+  expect player.shows("56 panes short.") and not player.shows("Not saved")
 }
