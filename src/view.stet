@@ -2,6 +2,7 @@
 import extra/term_ui as ui
 import extra/tui { Run, Style }
 import ./app { App }
+import ./board
 import ./day { Day }
 import ./picture
 import ./platform { Direction, Winches }
@@ -13,7 +14,6 @@ const tick = 1s / shift.ticks_per_second
 const min_columns = 72
 const min_rows = picture.min_rows
 const max_columns = 110
-const game_title = "Drips on the Tower"
 
 const winch_keys: List<(Char, Winches, Direction)> = [
   ('w', :left, :up),
@@ -30,7 +30,10 @@ pub fn show(edit app: App) {
   ui.with_size((columns, rows) => {
     if columns < min_columns or rows < min_rows { return ask_for_room() }
     match app.stage() {
-      :board => tower_canvas(app.shift, :fill)
+      :board => {
+        tower_canvas(app.shift, :fill)
+        week_board(edit app)
+      }
       :briefing => {
         tower_canvas(app.shift, :fill)
         briefing(edit app)
@@ -113,8 +116,20 @@ fn key_line(keys: [(Str, Str)]) {
   ui.styled_text(runs, wraps: false, align: :center)
 }
 
+fn week_board(edit app: App) {
+  ui.dialog("board", "A week's contract", width: :fixed(min_columns), gap: 1, () => {
+    board.show(app.week?.record else panic("only a week has a board"))
+    key_line([("1 to 5", "start a day"), ("Q", "quit")])
+    for today in Day.all {
+      if ui.is_pressed(:char(board.key(today))) { app.start_day(today) }
+    }
+
+    if is_typed('q') { ui.quit() }
+  })
+}
+
 fn briefing(edit app: App) {
-  title = app.shift.day?.title else game_title
+  title = app.shift.day?.title else "Drips on the Tower"
   ui.dialog("briefing", title, width: :fixed(min_columns), gap: 1, () => {
     ui.text("The offices open at nine. Every pane that's clean then is a point.")
     ui.text("""
