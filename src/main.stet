@@ -1,4 +1,4 @@
-// drips [--tower N]
+// drips [--tower N | --week [--save FILE]]
 //
 // Drips on the Tower, a game about washing a skyscraper's windows.
 import cli
@@ -7,14 +7,20 @@ import screen_io { ScreenIo }
 import terminal
 import extra/term_ui as ui
 import ./app { App }
+import ./record_file { RecordFile }
 import ./view
+import ./week { Week }
 
 // Wash one side of a tower before the offices open.
 data Options {
-  tower: u32?,  // play tower number N, and not a random one
+  tower: u32?,      // play tower number N, and not a random one
+  week: Bool,       // play a week of five harder and harder mornings
+  save: cli.File?,  // keep the week's record in FILE, and not under the home folder
 }
+  where not (week and tower is not none), "--week can't be used with --tower",
+    week or save is none, "--save needs --week"
 
-Options is cli.Cli { tower as "--tower N" }
+Options is cli.Cli { tower as "--tower N", save as "--save FILE" }
 
 // How long the program has to finish after a signal such as SIGTERM.
 const time_to_stop = 5s
@@ -32,9 +38,34 @@ fn run_on_screen(edit app: App) -> ui.Ending {
   ending
 }
 
+data CannotStart { message: LogLine }
+
+fn open_week(save: cli.File?) -> Week {
+  file = if save is some(chosen) {
+    RecordFile.at(chosen.path())
+  } else {
+    RecordFile.in_home()
+      else fail CannotStart { message: "HOME isn't set, so name the record with --save" }
+  }
+
+  Week.open(file) catch e {
+    message: LogLine = match e {
+      io.Error(failure) => "can't read the record {failure}"
+      record_file.Damaged(_) => "the record {file.path} is damaged"
+    }
+
+    fail CannotStart { message }
+  }
+}
+
 fn main() -> u8 {
   options = cli.read<Options>("drips") catch e { return cli.report(e) }
-  var app = App.new(options.tower else u32(Random.below(10_000)))
+  var app = if options.week {
+    App.at_board(open_week(options.save) catch e { return io.report(1, "drips: {e.message}") })
+  } else {
+    App.new(options.tower else u32(Random.below(10_000)))
+  }
+
   ending = run_on_screen(edit app) catch e {
     return io.report(1, "drips: can't use the terminal: {e}")
   }

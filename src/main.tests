@@ -1,9 +1,10 @@
 // These tests run the real main on a fake terminal. Time is simulated, so waiting takes no time.
 import sockets { FakeSignals }
-import system { FakeEnv, FakeLog, FakeStdin, FakeStdout }
+import system { FakeDisk, FakeEnv, FakeLog, FakeStdin, FakeStdout }
 import unix { FakeTerminal }
 
 with Env = FakeEnv.new(),
+  Fs, Disk, FileInfo, FileControl = FakeDisk.new(),
   Log = FakeLog.new(),
   Signals = FakeSignals.new(),
   Stdin = FakeStdin { input: [], stays_open: true },
@@ -49,4 +50,16 @@ test "--tower chooses the tower, and the offices open four minutes after the sta
 test "a tower's number has to be in range" {
   Env.arguments = ["--tower", each("-1", "4294967296", "tall")]
   expect main() == 2
+}
+
+test "--week with --tower, and --save without --week, are bad usage" {
+  Env.arguments = each("--week --tower 7", "--save week.json", "--tower 7 --save week.json")
+    .words()
+    .map(word => "{word}")
+  expect main() == 2 and Fs.files.is_empty()
+}
+
+test "with no home folder and no --save, a week doesn't start" {
+  Env.arguments = ["--week"]
+  expect main() == 1 and Log.lines.any(line => line.contains("HOME isn't set"))
 }

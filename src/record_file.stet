@@ -17,7 +17,7 @@ pub fn RecordFile.at(take path: Path) -> RecordFile { RecordFile { path } }
 
 // Returns none if there's no home folder.
 pub fn RecordFile.in_home() -> RecordFile? {
-  folder = try settings.path("HOME/.local/share/drips")
+  folder = try (settings.path("HOME/.local/share/drips") catch _ { none })
   RecordFile { path: "{folder}/week.json", folder }
 }
 

@@ -1,0 +1,90 @@
+// These tests run whole copies of the game, which share a simulated disk.
+import extra/tui
+import server/scenarios {
+  HostProcess, becomes_true, read_file, run_command, start_command, write_file,
+}
+import ./main
+
+const record_at_home = "/home/ada/.local/share/drips/week.json"
+
+fn at_home(scene: fn()) {
+  scenarios.run(main.main, autostart: false, settings: ["HOME=/home/ada"], scene)
+}
+
+fn shows(game: HostProcess, words: Str) -> Bool {
+  var pane = tui.Pane.new(80, 24, 0)
+  _ = pane.push(game.terminal_output().bytes)
+  pane.frame(0).text().words().list().join(" ").contains(words)
+}
+
+// Types the keys, and waits for the screen to show these words.
+fn press(game: HostProcess, keys: Str, words: Str) {
+  game.type_text(keys)
+  expect becomes_true(5s, () => shows(game, words))
+}
+
+fn open_game(arguments: Str) -> HostProcess {
+  game = start_command(arguments, has_terminal: true)
+  press(game, "", "Q quit")
+  game
+}
+
+test "the record is kept under the home folder, or where --save says" with scenarios {
+  (arguments, used, unused) =
+    each(("--week", record_at_home, "mine"), ("--week --save mine", "mine", record_at_home))
+  at_home(() => {
+    game = open_game(arguments)
+    game.type_text("1 pfq")
+    expect game.wait_for_exit(5s) == 0
+    expect read_file(used) == `{"best_scores":[0]}` and read_file(unused) is none
+    expect shows(open_game(arguments), "Monday 1 60 40 0 open")
+  })
+}
+
+test "a damaged record is named and left alone, and the game exits with 1" with scenarios {
+  at_home(() => {
+    write_file("notes.txt", "hello")
+    ending = run_command("--week --save notes.txt", has_terminal: true)
+    expect ending.exit_code == 1
+      and (ending.stdout + ending.stderr).contains("notes.txt is damaged")
+    expect read_file("notes.txt") == "hello"
+  })
+}
+
+test "a single tower neither reads nor writes the record" with scenarios {
+  at_home(() => {
+    write_file(record_at_home, "hello")
+    game = open_game("--tower 7")
+    press(game, " pf", "Score 0 of 70")
+    expect not shows(game, "saved") and read_file(record_at_home) == "hello"
+  })
+}
+
+test "of two games that are open on one record, the better score is kept" with scenarios {
+  at_home(() => {
+    (first, second) = (open_game("--week"), open_game("--week"))
+    press(first, "1   ", "Clean panes 1 of 70")
+    press(first, "pf", "A new best!")
+    press(second, "1 pf", "Not a new best.")
+    expect shows(open_game("--week"), "Monday 1 60 40 1 open")
+  })
+}
+
+test "a game that's killed while saving leaves the old scores or the new" with scenarios {
+  (before, after) = (`{"best_scores":[55]}`, `{"best_scores":[55,0]}`)
+  at_home(() => {
+    write_file("week.json", before)
+    game = open_game("--week --save week.json")
+    press(game, "2 p", "Paused")
+    simulate(() => {
+      game.type_text("fq")
+      _ = game.wait_for_exit(60s)
+    })
+
+    expect read_file("week.json") == before or read_file("week.json") == after
+
+    // Whatever it left behind doesn't stop the next game from saving.
+    press(open_game("--week --save week.json"), "2 pf", "50 panes short.")
+    expect read_file("week.json") == after
+  })
+}
