@@ -63,3 +63,10 @@ test "with no home folder and no --save, a week doesn't start" {
   Env.arguments = ["--week"]
   expect main() == 1 and Log.lines.any(line => line.contains("HOME isn't set"))
 }
+
+test "a record that can't be read is named, and the game exits with 1" {
+  Env.arguments = ["--week", "--save", "mine.json"]
+  Fs.files["mine.json"] = copy `{"best_scores":[55]}`.bytes
+  Fs.denied = ["mine.json"]
+  expect main() == 1 and Log.lines.any(line => line.contains(`can't read the record "mine.json"`))
+}

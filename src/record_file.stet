@@ -27,10 +27,19 @@ fn parse(contents: [u8]?) -> Record {
   json.decode_saved<Record>(saved) catch _ { fail Damaged {} }
 }
 
+// A pipe or a device isn't read, since it might never end.
+fn RecordFile.contents(self) -> List<u8> {
+  if io.stat(@path) is some(found) and found.kind is not :file | :folder {
+    fail io.error(@path, :not_file)
+  }
+
+  io.read(@path)
+}
+
 pub fn RecordFile.load(self) -> Record {
   claim never uses files except [files.read]
 
-  contents = io.read(@path) catch io.Error { reason: :missing | :not_folder, .. } {
+  contents = @contents() catch io.Error { reason: :missing | :not_folder, .. } {
     return Record.new()
   }
 
