@@ -37,6 +37,12 @@ pub fn App.stage(self) -> Stage {
 
 // Goes to this day's briefing, unless it's locked.
 pub fn App.start_day(edit self, today: Day) {
+  claim if old @week is some(contract) and contract.record.status(today) != :locked {
+    @shift.day == today
+  } else {
+    identical(self, old self)
+  }
+
   if @week is some(contract) and contract.record.status(today) != :locked {
     self = App { shift: Shift.for_day(today), week: contract }
   }

@@ -11,6 +11,9 @@ import ./record_file { RecordFile }
 import ./view
 import ./week { Week }
 
+// Nothing but a save of the record changes a file.
+claim never uses files except [files.read, RecordFile.save]
+
 // Wash one side of a tower before the offices open.
 data Options {
   tower: u32?,      // play tower number N, and not a random one

@@ -46,6 +46,9 @@ fn Record.is_passed(self, today: Day) -> Bool {
 
 // The best scores' total, once every day is passed.
 pub fn Record.total(self) -> Int? {
+  claim (result is not none) == every today: Day { @has_passed(today) }
+  claim if result is some(points) { points == Day.all.sum(today => @best(today) else 0) }
+
   if @is_passed(:friday) { @best_scores.sum() } else { none }
 }
 

@@ -156,6 +156,7 @@ spec fn Shift.wiped(self, before: Wall) -> Wall {
 pub fn Shift.wipe(edit self) {
   claim never panics
   claim @wall == if @is_over() or old @stroke > 0 { old @wall } else { @wiped(old @wall) }
+
   claim (@platform, @tower, @now) == (old @platform, old @tower, old @now)
   claim every drip in @wall.drips { @is_by_washer(drip) or (old @wall).drips.has(drip) }
   claim every id in 0..tower.pane_count { @wall.pane(id).dirt() <= (old @wall).pane(id).dirt() }
@@ -189,11 +190,11 @@ spec fn ledge_in_reach(mouth: Mouth) -> Spot {
   Spot { column: mouth.column, row: mouth.row - (mouth.row + 1) % tower.floor_height }
 }
 
-// A spot on the floor whose ledge the bucket is serving, which is where it slops and pours.
+// The bucket slops and pours onto the ledge that it's serving.
 fn spill_spot(mouth: Mouth) -> Spot {
-  claim result.on_ledge() == ledge_in_reach(mouth)
+  claim result == ledge_in_reach(mouth)
 
-  Spot { column: mouth.column, row: mouth.row - 2 }
+  Spot { column: mouth.column, row: mouth.row - 2 }.on_ledge()
 }
 
 spec fn Shift.poured(self, before: Wall) -> Wall {
@@ -211,12 +212,12 @@ pub fn Shift.pour(edit self) {
   if @day is not none and not @is_over() { @wall.pour(spill_spot(@platform.mouth())) }
 }
 
-// The wall from `before`, once the bucket has slopped if it slammed, and each drip has had its
-// tick.
-spec fn Shift.dripped(self, before: Shift) -> Wall {
-  var after = copy before.wall
-  if @platform.has_slammed_since(before.platform) { after.slop(ledge_in_reach(@platform.mouth())) }
-  after.tick(@tower, @platform.mouth())
+// The wall after the bucket has slopped at `slop`, if it did, and each drip has had its tick. Only
+// claims call this, but as ordinary code, what it returns is known to meet Wall's claims.
+fn dripped(before: Wall, slop: Spot?, shape: Tower, mouth: Mouth) -> Wall {
+  var after = copy before
+  if slop is some(spot) { after.slop(spot) }
+  after.tick(shape, mouth)
   after
 }
 
@@ -228,7 +229,14 @@ pub fn Shift.tick(edit self) {
   // The wall changes in no other way than this, so the claims of its methods hold for the game.
   claim if old @now < deadline {
     is_wipe_due = old @has_wipe_waiting and old @stroke <= 1
-    @wall == if is_wipe_due { @wiped(@dripped(old self)) } else { @dripped(old self) }
+    slop = if @platform.has_slammed_since(old @platform) {
+      some(ledge_in_reach(@platform.mouth()))
+    } else {
+      none
+    }
+
+    ticked = dripped(old @wall, slop, @tower, @platform.mouth())
+    @wall == if is_wipe_due { @wiped(ticked) } else { ticked }
   }
 
   claim if old @now < deadline {

@@ -199,13 +199,37 @@ spec fn Wall.past_bucket(self, shape: Tower, mouth: Mouth) -> [Drip] {
   @uncaught(@drips.size, shape, mouth)
 }
 
+spec fn is_rest_of(before: Drip, rest: Drip) -> Bool {
+  rest == Drip { ..before, load: rest.load } and rest.load <= before.load
+}
+
 fn Wall.catch_drips(edit self, shape: Tower, mouth: Mouth) {
+  claim never panics
   claim @deposits.bucket == (old self).filled(old @drips, shape, mouth)
   claim @drips == (old self).past_bucket(shape, mouth)
   claim @deposits.panes == old @deposits.panes and @deposits.street == old @deposits.street
 
+  // What's left of a drip is where it was, and it's out of reach unless the bucket is full.
+  claim every drip in @drips {
+    any before in old @drips { is_rest_of(before, drip) }
+  }
+
+  claim @is_bucket_full() or every drip in @drips { not is_in_reach(drip, shape, mouth) }
+
   var missed = List<Drip>()
-  for drip in @drips {
+  for at, drip in @drips {
+    invariant @deposits.panes == old @deposits.panes and @deposits.street == old @deposits.street
+    invariant @deposits.bucket == (old self).filled(@drips[..at], shape, mouth)
+    invariant @deposits.bucket + missed.sum(each => each.load)
+      == old @deposits.bucket + @drips[..at].sum(each => each.load)
+    invariant missed == (old self).uncaught(at, shape, mouth)
+    invariant every rest in missed {
+      any before in @drips { is_rest_of(before, rest) }
+    }
+
+    invariant @bucket_size == some(@deposits.bucket)
+      or every rest in missed { not is_in_reach(rest, shape, mouth) }
+
     offered = if can_catch(drip, shape, mouth) { drip.load } else { 0 }
     caught = if @bucket_size is some(size) {
       min(offered, size - @deposits.bucket)
@@ -305,6 +329,8 @@ pub spec fn is_at_most_a_step_on(before: Drip, after: Drip) -> Bool {
 pub fn Wall.tick(edit self, shape: Tower, mouth: Mouth) {
   spec missed = (old self).past_bucket(shape, mouth)
 
+  claim never panics
+
   // **Only drips spoil a pane,** and each one that runs onto it does.
   claim every id in 0..tower.pane_count {
     @pane(id).dirt()
@@ -329,6 +355,15 @@ pub fn Wall.tick(edit self, shape: Tower, mouth: Mouth) {
 
   // **Each drip keeps to its route,** until it is caught, spent or on the street.
   claim @drips == missed.filter_map(drip => after_tick(drip, shape))
+
+  // No drip that's in the bucket's reach spoils a pane while there's room for it.
+  claim every id in 0..tower.pane_count {
+    if @pane(id).dirt() > (old self).pane(id).dirt() {
+      any drip in old @drips {
+        runs_onto(id, drip, shape) and (@is_bucket_full() or not is_in_reach(drip, shape, mouth))
+      }
+    }
+  }
 
   // Whatever the route is, no drip climbs, jumps or grows.
   claim every drip in @drips {

@@ -23,6 +23,13 @@ pub fn Week.finish(edit self, today: Day, score: Score) {
 
   claim @record.best(today) is some(best) and best >= score
 
+  // If the score isn't saved, the outcome says so.
+  claim @outcome is some(told)
+    and (told.why_not_saved is not none
+      or any RecordFile.save(_, scores) returned _ {
+        scores.best(today) is some(best) and best >= score
+      })
+
   is_new_best = @record.is_beaten_by(today, score)
   @record.add(today, score)
   saved = @file.save(@record) catch e {
