@@ -28,7 +28,7 @@ None.
 - The bucket slops up to 6 units, as a new drip, when it hits a stop at the speed that takes three rows of slope. A gust counts toward that slope. The drip starts in the bucket's column, on the ledge that's level with its mouth or up to two rows above it.
 - A winch takes orders at most three rows ahead. If T or G can't turn both winches, it turns neither.
 - A gust comes every 22 to 38 seconds, gives 3 seconds' warning and blows for 2.
-- A window opens every 16 to 28 seconds, on the washer's floor or under one of its gaps (the ground floor's have none). It gives 2 seconds' warning and stays open for 7. It doesn't stop the deck or the bucket, and it scores if it's clean. The washer can't slide onto it, even down a slope from the floor above, but a winch can take him to it and he can slide off it.
+- A window opens every 16 to 28 seconds, on the washer's floor or under any one of its gaps (the ground floor's have none). It gives 2 seconds' warning and stays open for 7. It doesn't stop the deck or the bucket, and it scores if it's clean. The washer can't slide onto it, even down a slope from the floor above, but a winch can take him to it and he can slide off it.
 - A drip that's still on a ledge at the deadline spoils nothing. Skipping to the deadline lets the drips run first.
 - A streak that was wiped off isn't in the final picture.
 - The clock stops during the briefing, in a pause, and while the terminal is too small. On a machine that can't keep up, the clock slows with the game.
@@ -37,4 +37,6 @@ None.
 - A day's first score is a new best, even 0. A tie isn't, and nor is a score that another open game has already beaten. A game learns of the other's scores when it saves.
 - No record means a fresh week. One that can't be read or is damaged is named and left alone, and the game exits with 1. An empty file is damaged, and so is a score that no game could have saved.
 - If saving fails, the result says so. The score still counts until I quit, and goes into the next save that works.
+- The record's folder under the home folder is made at the first save, but a folder that `--save` names isn't. With no HOME and no `--save`, a week doesn't start, and the game exits with 1.
+- A save waits up to 3 seconds for another game's, and then counts as failed.
 - `--week` with `--tower`, or `--save` without `--week`, is bad usage, and exits with 2.

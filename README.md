@@ -5,6 +5,7 @@ A terminal game. You have four minutes to wash one side of a tower from a hangin
     stet build
     tmp/main              # a random tower
     tmp/main --tower 7    # the same gaps, dirt and gusts each time
+    tmp/main --week       # five harder and harder mornings
 
 It needs a UTF-8 terminal of at least 72 by 22.
 
@@ -14,31 +15,54 @@ It needs a UTF-8 terminal of at least 72 by 22.
 | I, K, or Up, Down | Raise or lower the right end |
 | T, G | Turn both winches at once |
 | Space | Wipe the pane that's in brackets |
+| B | Pour the bucket out, in a week only |
 | P, Q or Esc | Pause. From there, F skips to the deadline, R starts again and Q quits |
 
-A tilt of one row rolls the bucket alone, and two slide you as well. Three is faster, but the bucket slops when it hits the end. A gust pushes like two rows of tilt. An open window can't be wiped or slid past, and it plugs the gap above it, so drips take the other.
+A tilt of one row rolls the bucket alone, and two slide you as well. Three is faster, but the bucket slops when it hits the end. A gust pushes like two rows of tilt. An open window can't be wiped or slid past, and it plugs the gap above it, so drips take another, or wait if there's none.
 
 To begin, press W and K, and tap Space as you slide. When drips gather at a gap `▽`, ease off to one row and roll the bucket under it.
 
+## The week
+`--week` opens a board of five days. Keys 1 to 5 start one, and passing a day opens the next. Beside a day's final picture, R plays it again and N goes back to the board.
+
+| Day | Gaps in each ledge | Bucket holds | Score to pass |
+|-|-|-|-|
+| Monday | 1 | 60 | 40 |
+| Tuesday | 2 | 50 | 50 |
+| Wednesday | 2 | 40 | 56 |
+| Thursday | 3 | 30 | 60 |
+| Friday | 3 | 20 | 63 |
+
+In a week the bucket fills, and then it reads `FULL!` and catches nothing. B pours it out as one drip `◆`, which streaks a pane on each floor below for as long as it lasts, and can't be caught.
+
+Each day's best score is saved at nine, in `~/.local/share/drips/week.json`, or in FILE with `--week --save FILE`. Delete that file for a fresh week. If it's damaged or can't be read, the game names it and exits with 1.
+
 ## What's proved
-These hold for every tick, wipe and winch order in a shift, and none of those can panic.
+These hold for every tick, wipe, pour and winch order in a shift, and none of those can panic.
 
 - Dirt is never made or lost: the amounts on the glass, in the bucket and on the street always add up to what was there at dawn.
 - Each drip, when its wait at a spot is up, moves one spot: straight down if that's open, and otherwise toward its ledge's nearest open gap. If there's no open gap, it stays. It never climbs, or goes through a ledge into an open window. Only a wipe of the pane that it's on moves it faster, down to that pane's ledge. How long it waits, and which window is open, are only tested.
 - Dirt reaches the street only in a drip that falls through a gap in the lowest ledge.
 - A pane gains one unit from each drip that runs onto it, and a streak in that drip's lane. It gains dirt or streaks in no other way.
 - A pane loses dirt only to a wipe, when the washer is at it and it isn't open. What comes off is a drip on its ledge, and its streaks stay until it's clean. How much a wipe takes off, how long it lasts, and that a second one is kept waiting, are only tested.
-- The bucket catches, whole, each drip that's hanging or falling within two columns of its middle, from the row of its mouth to two rows above. It catches no other.
-- The bucket loses dirt only when it slams into a stop. That slop is a drip in the bucket's column, on the ledge that's within its reach. How hard a slam has to be, and the limit of six units, are only tested.
+- The bucket never holds more than its size. It catches as much as fits of each drip that's hanging or falling within two columns of its middle, from the row of its mouth to two rows above, and the oldest goes in first. The rest of a drip carries on with its wait unchanged. It catches no other drip, and never a poured one.
+- The bucket loses dirt only when it slams into a stop or is poured. Either makes one drip in the bucket's column, on the ledge that's within its reach. A pour empties it, and does nothing on a single tower. How hard a slam has to be, and the limit of six units, are only tested.
 - The score is the number of panes with no grime and no streak. There's none before the deadline, and the shift doesn't change after it. That the deadline is four minutes in is only tested.
 - An order goes only to the winches that it names. It's taken unless it would pass the roof or the pavement, tilt the deck by more than three rows, or get more than three rows ahead. Each end then moves toward its own goal, a third of a row in each tick.
 - The deck stays between the roof and the pavement, and never tilts by more than three rows. The washer and the bucket stay between its ropes.
 - The washer never slides onto an open window. He's at one only if it opened on him, or a winch took him there.
+
+These hold for the week.
+
+- A day can be played only if the game's record has every earlier day at or above its pass mark, and starting such a day always works. The board gets its locked, open and passed from the same rule.
+- While a game runs, none of its best scores goes down or gets lost. When a day's score is recorded, either a save of it succeeds or the result holds the reason why not. That it's recorded just when a shift reaches nine is only tested.
+- The text that a save makes from the old record and the game's reads back, with each day's score at least as high as in both. No other code changes a file. That this text gets to the disk whole, through a kill, a power cut or another game's save, is only tested.
 
 ## What's only tested
 - All that's drawn, including that the final picture shows every streak, and the score on the screen. The drawing's arithmetic is partly checked at run time.
 - The keys, the pause and the pace of the clock.
 - How the washer and the bucket slide, when gusts blow and windows open, and that a window stops the washer only when it's in his way.
 - Where a new tower's gaps are, and how much grime it has.
+- Each day's terms, what counts as a new best, and that a damaged record is refused and left alone.
 
-Two scripted players check that minding the bucket can score 70, and that ignoring it does worse.
+A scripted player, at four keys a second, checks that minding the bucket can score 70 and that ignoring it does worse. He passes all five days, and fails Thursday and Friday if he doesn't pour.
