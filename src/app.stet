@@ -14,6 +14,11 @@ pub type App {
   has_begun: Bool = false,
   is_paused: Bool = false,
 }
+  claim (@week is none) == (@shift.day is none)
+  // The week can't be swapped for one with worse scores.
+  claim every method {
+    if old @week is some(before) { @week is some(after) and after.record.keeps(before.record) }
+  }
   // **I can't play a day until I've passed the one before.**
   claim if @shift.day is some(today) {
     @week is some(contract) and every earlier: Day {
@@ -38,7 +43,7 @@ pub fn App.stage(self) -> Stage {
 // Goes to this day's briefing, unless it's locked.
 pub fn App.start_day(edit self, today: Day) {
   claim if old @week is some(contract) and contract.record.status(today) != :locked {
-    @shift.day == today
+    @shift.day == today and @stage() == :briefing
   } else {
     identical(self, old self)
   }
