@@ -1,7 +1,7 @@
 # Notes
 
 ## Open questions
-None.
+- Should a shift end when all 70 panes are clean, but runoff would still spoil one before nine? The owner asked for it to end as soon as they're clean, with 70, but by rule 4 that pane doesn't score. Rule 4 is kept, so that shift goes on until the tower is safe. Nothing on the screen says why.
 
 ## Rules that must always hold
 1. Dirt is never made or lost, not even by filling or pouring the bucket. Every unit is on the glass, in the bucket or on the street.
@@ -13,6 +13,8 @@ None.
 7. The bucket never holds more than its size.
 8. I can't play a day until I've passed the one before.
 9. A saved best score never goes down or gets lost, even if the game is killed while saving, or two games are open.
+10. A shift never ends by itself before nine while any pane is dirty.
+11. Finishing early always scores 70, and on a day that's saved at once, like any other score.
 
 ## Other rules
 - Each pane starts with 2 to 4 units of grime. A wipe takes half a second, and removes up to 3 units of grime, or if there's none, 1 unit of runoff. A pane's streaks go with its last unit.
@@ -30,10 +32,13 @@ None.
 - A gust comes every 22 to 38 seconds, gives 3 seconds' warning and blows for 2.
 - A window opens every 16 to 28 seconds, on the washer's floor or under any one of its gaps (the ground floor's have none). It gives 2 seconds' warning and stays open for 7. It doesn't stop the deck or the bucket, and it scores if it's clean. The washer can't slide onto it, even down a slope from the floor above, but a winch can take him to it and he can slide off it.
 - A drip that's still on a ledge at the deadline spoils nothing. Skipping to the deadline lets the drips run first.
+- A shift finishes early once all 70 panes are clean and would be at nine with no more keys. A drip that the bucket will catch, or that won't reach a pane by nine, doesn't hold it up. A slop that a later gust would send over a pane does.
+- After an early finish, the picture and the amounts of dirt are those at nine, as after a skip. The time that's shown is the working clock's when the shift ended. It isn't saved, so a quicker 70 is a tie.
+- A shift that's skipped to nine didn't finish early, even if a wipe that was waiting cleans the last pane. Nor did one whose last pane comes clean just as the clock reaches nine.
 - A streak that was wiped off isn't in the final picture.
 - The clock stops during the briefing, in a pause, and while the terminal is too small. On a machine that can't keep up, the clock slows with the game.
 - Each day is always the same tower. A scripted player can pass all five at four keys a second, and without pouring fails Thursday and Friday.
-- A day's best score is saved as soon as a shift reaches nine, also by skipping. A shift that's quit or restarted records nothing, and a single tower reads and writes no record.
+- A day's best score is saved as soon as a shift reaches nine, also by skipping or finishing early. A shift that's quit or restarted records nothing, and a single tower reads and writes no record.
 - A day's first score is a new best, even 0. A tie isn't, and nor is a score that another open game has already beaten. A game learns of the other's scores when it saves.
 - No record means a fresh week. One that can't be read or is damaged is named and left alone, and the game exits with 1. An empty file is damaged, and so is a score that no game could have saved.
 - If saving fails, the result says so. The score still counts until I quit, and goes into the next save that works.
