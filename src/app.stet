@@ -65,21 +65,26 @@ pub fn App.wipe(edit self) { @shift.wipe() }
 
 pub fn App.pour(edit self) { @shift.pour() }
 
-// This is the only way that a shift reaches nine, so a day's score is recorded here.
 pub fn App.tick(edit self) {
   if @shift.is_over() { return }
   @shift.tick()
-  if @shift.score() is some(score) and @shift.day is some(today) and edit @week is some(contract) {
-    contract.finish(today, score)
-  }
+  @record_score()
 }
 
-// Lets the rest of the morning go by with no more work. Drips still run, so stopping early can't
-// save a pane that they'd have spoiled.
+// Lets the rest of the morning go by with no more work.
 pub fn App.knock_off(edit self) {
   claim @shift.is_over()
 
-  while not @shift.is_over() { @tick() }
+  if @shift.is_over() { return }
+  @shift = @shift.at_nine()
+  @record_score()
+}
+
+// Records a day that has just reached nine. A second call would make its score a tie with itself.
+fn App.record_score(edit self) {
+  if @shift.score() is some(score) and @shift.day is some(today) and edit @week is some(contract) {
+    contract.finish(today, score)
+  }
 }
 
 pub fn App.retry(edit self) {

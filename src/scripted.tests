@@ -81,16 +81,10 @@ pub fn next_order(work: Shift, habits: Habits = Habits {}) -> Order {
   if habits.uses_bucket and chase_drip(work) is some(order) { order } else { wash(work) }
 }
 
-fn score_if_skipped(work: Shift) -> Int {
-  var rest = copy work
-  while not rest.is_over() { rest.tick() }
-  rest.wall.clean_panes()
-}
-
 // Leaves the briefing, and works until skipping to nine would score exactly this.
 pub fn work_up_to(edit game: App, score: Int) {
   game.resume()
-  while game.shift.wall.clean_panes() < score or score_if_skipped(game.shift) != score {
+  while game.shift.wall.clean_panes() < score or game.shift.at_nine().score() != score {
     expect not game.shift.is_over()
     match next_order(game.shift) {
       :crank(winches, direction) => game.crank(winches, direction)

@@ -261,3 +261,11 @@ pub fn Shift.tick(edit self) {
   if @has_wipe_waiting { @wipe() }
   @now += 1
 }
+
+// How the morning ends if there's no more work. Drips still run, so stopping early can't save a
+// pane that they'd have spoiled.
+pub fn Shift.at_nine(self) -> Shift {
+  var rest = copy self
+  while not rest.is_over() { rest.tick() }
+  rest
+}
