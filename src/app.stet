@@ -6,10 +6,12 @@ import ./week { Week }
 
 pub type Stage = board | briefing | working | paused | finished
 
-// There's no week when single towers are played.
+// There's no week when single towers are played. `finished_at` is the tick at which the washer went
+// home early, if he did.
 pub type App {
   pub readonly shift: Shift,
   pub readonly week: Week? = none,
+  pub readonly finished_at: Size? = none,
   is_at_board: Bool = false,
   has_begun: Bool = false,
   is_paused: Bool = false,
@@ -61,14 +63,29 @@ pub fn App.crank(edit self, winches: Winches, direction: Direction) {
   @shift.crank(winches, direction)
 }
 
-pub fn App.wipe(edit self) { @shift.wipe() }
+pub fn App.wipe(edit self) {
+  if @shift.is_over() { return }
+  @shift.wipe()
+  @go_home_if_done()
+  @record_score()
+}
 
 pub fn App.pour(edit self) { @shift.pour() }
 
 pub fn App.tick(edit self) {
   if @shift.is_over() { return }
   @shift.tick()
+  @go_home_if_done()
   @record_score()
+}
+
+// Only panes that are clean at nine score, so he stays while runoff could still spoil one.
+fn App.go_home_if_done(edit self) {
+  if @shift.is_over() or not @shift.wall.is_spotless() { return }
+  ending = @shift.at_nine()
+  if not ending.wall.is_spotless() { return }
+  @finished_at = @shift.now
+  @shift = ending
 }
 
 // Lets the rest of the morning go by with no more work.

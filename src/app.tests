@@ -78,3 +78,100 @@ test "a record that's damaged while the game is open is left alone" {
   expect game.finish(:monday, 1).why_not_saved == "the record is damaged"
   expect io.read_text("week.json") == "hello"
 }
+
+fn working_on(take work: Shift) -> App {
+  App { shift: work, week: Week.open(RecordFile.at("week.json")), has_begun: true }
+}
+
+fn App.wait(edit self, ticks: Int) {
+  for _ in 0..ticks { @tick() }
+}
+
+test "the last wipe ends the shift and saves 70, if the bucket will catch its drip" {
+  var game = working_on(shift.last_pane(grime: 3, gap: 9, now: 4000))
+  game.wipe()
+  expect game.stage() == :finished and game.finished_at == 4000 and game.shift.score() == 70
+  expect game.shift.wall.deposits.bucket == 3 and open_game().record().best(:monday) == 70
+
+  // It isn't recorded again, which would make it a tie.
+  game.wipe()
+  game.tick()
+  game.knock_off()
+  expect game.finished_at == 4000 and game.week?.outcome == Outcome { is_new_best: true }
+}
+
+test "a wipe that was waiting finishes early too, unless it's made in the tick that reaches nine" {
+  (now, finished_at) = each((4000, some(Size(4010))), (4789, Size(4799)), (4790, none))
+  var game = working_on(shift.last_pane(grime: 4, gap: 9, now: now))
+  for _ in 0..2 { game.wipe() }
+  game.wait(9)
+  expect game.stage() == :working and Fs.files.is_empty()
+  game.tick()
+  expect game.finished_at == finished_at and open_game().record().best(:monday) == 70
+}
+
+test "a shift that's skipped didn't finish early, even if a waiting wipe cleans the last pane" {
+  var game = working_on(shift.last_pane(grime: 4, gap: 9, now: 4000))
+  for _ in 0..2 { game.wipe() }
+  game.knock_off()
+  expect game.shift.score() == 70 and game.finished_at is none
+}
+
+test "a spotless tower that a drip will spoil runs to nine, and the spoiled panes don't score" {
+  var game = working_on(shift.last_pane(grime: 3, gap: 15, now: 4000))
+  game.wipe()
+  expect game.shift.wall.clean_panes() == 70
+  game.wait(799)
+  expect game.stage() == :working and Fs.files.is_empty()
+  game.tick()
+  expect game.shift.score() == 67 and game.finished_at is none
+}
+
+test "that shift ends as soon as the bucket is set to catch the drip" {
+  var game = working_on(shift.last_pane(grime: 3, gap: 15, now: 4000))
+  game.wipe()
+  game.crank(:right, :down)
+  game.wait(15)
+  expect game.stage() == :working
+  game.crank(:right, :up)
+  game.tick()
+  expect game.finished_at == 4016 and game.shift.score() == 70
+}
+
+test "a drip that won't reach a pane by nine doesn't keep him at work" {
+  var game = working_on(shift.last_pane(grime: 3, gap: 15, now: 4700))
+  game.wipe()
+  expect game.finished_at == 4700 and game.shift.score() == 70 and game.shift.wall.on_glass() == 3
+}
+
+test "a slop that a gust will cause keeps him at work until he levels the deck" {
+  var work = shift.with_gust(shift.last_pane(grime: 3, gap: 9, now: 4000), starts: 4100)
+  work.wipe()
+  for _ in 0..80 { work.tick() }
+  var game = working_on(work)
+  game.crank(:right, :down)
+  game.tick()
+  expect game.shift.wall.on_glass() == 0 and game.stage() == :working
+  game.crank(:right, :up)
+  game.tick()
+  expect game.finished_at == 4082 and game.shift.score() == 70
+}
+
+test "going home early ends just as waiting for nine would" {
+  var game = App.new(u32(each(0, 7, 14)))
+  while game.shift.wall.clean_panes() < 69 { scripted.take_turn(edit game) }
+  var waited = copy game.shift
+  while not game.shift.is_over() {
+    match scripted.next_order(waited) {
+      :crank(winches, direction) => waited.crank(winches, direction)
+      :wipe => waited.wipe()
+      :pour | :rest => {}
+    }
+
+    for _ in 0..scripted.ticks_per_key { waited.tick() }
+    scripted.take_turn(edit game)
+  }
+
+  while not waited.is_over() { waited.tick() }
+  expect game.finished_at is not none and game.shift == waited
+}

@@ -81,18 +81,23 @@ pub fn next_order(work: Shift, habits: Habits = Habits {}) -> Order {
   if habits.uses_bucket and chase_drip(work) is some(order) { order } else { wash(work) }
 }
 
+// Gives his next order, and waits for the one after.
+pub fn take_turn(edit game: App) {
+  match next_order(game.shift) {
+    :crank(winches, direction) => game.crank(winches, direction)
+    :wipe => game.wipe()
+    :pour => game.pour()
+    :rest => {}
+  }
+
+  for _ in 0..ticks_per_key { game.tick() }
+}
+
 // Leaves the briefing, and works until skipping to nine would score exactly this.
 pub fn work_up_to(edit game: App, score: Int) {
   game.resume()
   while game.shift.wall.clean_panes() < score or game.shift.at_nine().score() != score {
     expect not game.shift.is_over()
-    match next_order(game.shift) {
-      :crank(winches, direction) => game.crank(winches, direction)
-      :wipe => game.wipe()
-      :pour => game.pour()
-      :rest => {}
-    }
-
-    for _ in 0..ticks_per_key { game.tick() }
+    take_turn(edit game)
   }
 }
