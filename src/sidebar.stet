@@ -32,7 +32,7 @@ pub fn show(work: Shift) {
 }
 
 // Takes the place of `show` beside the final picture.
-pub fn show_result(work: Shift, points: Int, outcome: Outcome?) {
+pub fn show_result(work: Shift, points: Int, outcome: Outcome?, finished_at: Size?) {
   ui.column(width: :fixed(width), padding: (1, 0), () => {
     heading(work)
     ui.label("9:00 am. Offices open.")
@@ -43,6 +43,11 @@ pub fn show_result(work: Shift, points: Int, outcome: Outcome?) {
       day_result(today, points, outcome else panic("a day is recorded as it reaches nine"))
     } else {
       ui.text(verdict(points), style: Style { italic: true })
+    }
+
+    if finished_at is some(now) {
+      ui.label("Finished at {time_of_day(now)}")
+      ui.label("{seconds_left(now)} s to spare")
     }
 
     ui.label("")
@@ -105,11 +110,16 @@ fn figure(title: Str, value: Str) {
   })
 }
 
+fn seconds_left(now: Size) -> Int { (shift.deadline - now).ceil_div(shift.ticks_per_second) }
+
+fn time_of_day(now: Size) -> Text {
+  minute = opening_minute - seconds_left(now)
+  "{minute / 60}:{(minute % 60).zero_pad(2)} am"
+}
+
 fn clock(work: Shift) {
-  seconds_left = (shift.deadline - work.now).ceil_div(shift.ticks_per_second)
-  minute = opening_minute - seconds_left
-  figure("{minute / 60}:{(minute % 60).zero_pad(2)} am", "{seconds_left} s left")
-  color = if seconds_left <= seconds_to_hurry { palette.alarm } else { palette.glass }
+  figure(time_of_day(work.now), "{seconds_left(work.now)} s left")
+  color = if seconds_left(work.now) <= seconds_to_hurry { palette.alarm } else { palette.glass }
   ui.progress_bar(work.now, shift.deadline, style: Style { color })
 }
 

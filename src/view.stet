@@ -188,7 +188,7 @@ fn results(edit app: App) {
       picture.paint(dirt.deposits, dirt.drips, frame.columns, frame.rows).show(edit frame, 0, 0)
     })
 
-    sidebar.show_result(app.shift, points, app.week?.outcome)
+    sidebar.show_result(app.shift, points, app.week?.outcome, app.finished_at)
   })
 
   if is_typed('r') { app.retry() }

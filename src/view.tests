@@ -447,3 +447,104 @@ test "a whole week can be played by its keys, and then the board celebrates with
   expect player.screen().count(" passed │") == 5
   expect player.shows("★ The whole week is passed.") and player.shows("Total {total} of 350")
 }
+
+// Leaves the briefing, and follows the script until the result comes up.
+fn Player.work_shift(edit self) {
+  @press(" ")
+  while @app.stage() == :working { scripted.take_turn(edit @app) }
+}
+
+// The words beside the final picture on the smallest screen, with a space between lines.
+fn Player.result(edit self) -> Text {
+  var beside = ""
+  for line in @screen().lines() {
+    for column, glyph in line.char_list() {
+      if column >= min_columns - sidebar.width { beside.push_char(glyph) }
+    }
+  }
+
+  beside.words().list().join(" ")
+}
+
+fn Player.shows_a_finishing_line(edit self) -> Bool { @shows("Finished") or @shows("to spare") }
+
+test "a spotless Monday shows when it was finished, and a second 70 is a tie" {
+  (saved, best) = each(("", "A new best!"), ("70", "Not a new best."))
+  var player = Player.in_week(saved)
+  player.press("1")
+  player.work_shift()
+  expect player.shows("Score 70 of 70") and not player.shows(scene.streak)
+  expect player.result().contains("Passed! {best} Finished at 8:21 am 39 s to spare Streaks 0 ")
+  amounts = player.result().cut_text("Dirt on").1 else panic("the dirt is shown")
+  expect amounts.words().filter_map(word => word.cut('/').0.to_int()).sum() == 215
+  before = player.screen()
+  player.press(" bwsiktg\x1b[A\x1b[B", ticks: 2)
+  expect player.screen() == before
+  player.press("n")
+  expect player.shows("Monday 1 60 40 70 passed")
+  player.press("2 pf")
+  expect player.shows("Score 0 of 70") and not player.shows_a_finishing_line()
+}
+
+test "a spotless tower 7 shows when it was finished, and the next try doesn't" {
+  var player = Player { app: App.new(7), session: ui.Session.new((min_columns, min_rows)) }
+  player.work_shift()
+  expect player.shows("Score 70 of 70")
+  expect player.result()
+    .contains("Spotless! Pigeons are flying into it. Finished at 8:39 am 21 s to spare")
+  (screen, work) = (player.screen(), player.app.shift)
+  player.press(" bwk", ticks: 2)
+  expect player.screen() == screen and player.app.shift == work
+  expect player.app.week is none and Fs.files.is_empty()
+  player.press("r pf")
+  expect player.shows("Score 0 of 70") and not player.shows_a_finishing_line()
+}
+
+test "Friday is never spotless, so it runs to nine" {
+  var player = Player.on(:friday)
+  player.work_shift()
+  expect player.shows("Score 68 of 70") and player.shows("Passed!")
+  expect not player.shows_a_finishing_line()
+}
+
+test "with 69 panes clean and 30 s left, the clock runs on to nine" {
+  var player = Player.on(:monday)
+  scripted.work_up_to(edit player.app, 69)
+  while player.app.shift.now < 4200 { player.app.tick() }
+  expect player.shows("Clean panes 69 of 70") and player.shows("30 s left")
+  for _ in 0..599 { player.app.tick() }
+  expect player.shows("8:59 am 1 s left")
+  player.app.tick()
+  expect player.shows("Score 69 of 70") and not player.shows_a_finishing_line()
+}
+
+test "an early finish that can't be saved fits the smallest screen" {
+  app = App.at_board(Week.open(RecordFile.at("nowhere/week.json")))
+  var player = Player { app, session: ui.Session.new((72, 22)) }
+  player.press("1")
+  player.work_shift()
+  for words in [
+    "Not saved: no such file or folder. Finished at 8:21 am 39 s to spare",
+    "Dirt on the glass",
+    "in the bucket",
+    "on the street",
+    "R this day again N back to the board Q quit",
+  ] {
+    expect player.result().contains(words)
+  }
+}
+
+test "an early finish leaves room for the keys, whatever the reason that it wasn't saved" {
+  work = Shift.for_day(:wednesday).at_nine()
+  for reason in system.FsError.all {
+    outcome = week.Outcome { is_new_best: true, why_not_saved: "{reason.error().reason}" }
+    var session = ui.Session.new((sidebar.width, 22))
+    screen = session.render((edit provider) => with ui.View = edit provider {
+      sidebar.show_result(work, 70, outcome, 0)
+    })
+
+    words = screen.text().words().list().join(" ")
+    expect words.contains("Not saved: {reason.error().reason}. Finished at 5:00 am 240 s to spare")
+    expect words.ends_with("Q quit")
+  }
+}
