@@ -162,13 +162,7 @@ test "going home early ends just as waiting for nine would" {
   while game.shift.wall.clean_panes() < 69 { scripted.take_turn(edit game) }
   var waited = copy game.shift
   while not game.shift.is_over() {
-    match scripted.next_order(waited) {
-      :crank(winches, direction) => waited.crank(winches, direction)
-      :wipe => waited.wipe()
-      :pour | :rest => {}
-    }
-
-    for _ in 0..scripted.ticks_per_key { waited.tick() }
+    scripted.carry_out(edit waited, scripted.next_order(waited))
     scripted.take_turn(edit game)
   }
 

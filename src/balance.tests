@@ -6,14 +6,7 @@ import ./shift { Shift }
 
 fn score(take work: Shift, habits: Habits) -> Int {
   while not work.is_over() {
-    match scripted.next_order(work, habits) {
-      :crank(winches, direction) => work.crank(winches, direction)
-      :wipe => work.wipe()
-      :pour => work.pour()
-      :rest => {}
-    }
-
-    for _ in 0..scripted.ticks_per_key { work.tick() }
+    scripted.carry_out(edit work, scripted.next_order(work, habits))
   }
 
   work.score() else panic("it's over")

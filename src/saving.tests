@@ -1,9 +1,13 @@
 // These tests run whole copies of the game, which share a simulated disk.
+import tasks
 import extra/tui
 import server/scenarios {
   HostProcess, becomes_true, read_file, run_command, start_command, write_file,
 }
 import ./main
+import ./scripted
+import ./shift { Shift }
+import ./view
 
 const record_at_home = "/home/ada/.local/share/drips/week.json"
 
@@ -86,5 +90,30 @@ test "a game that's killed while saving leaves the old scores or the new" with s
     // Whatever it left behind doesn't stop the next game from saving.
     press(open_game("--week --save week.json"), "2 pf", "50 panes short.")
     expect read_file("week.json") == after
+  })
+}
+
+test "a game that's killed at an early finish has saved its 70, and not the time" with scenarios {
+  set_time_limit(120s)
+  at_home(() => {
+    game = open_game("--week")
+    game.type_text("1 ")
+
+    // He chooses his keys on a copy of the shift, and types each between two of the game's ticks.
+    var work = Shift.for_day(:monday)
+    _ = tasks.sleep(25ms)
+    while work.wall.clean_panes() < 70 {
+      expect not work.is_over()
+      order = scripted.next_order(work)
+      game.type_text(view.key_for(order))
+      scripted.carry_out(edit work, order)
+      _ = tasks.sleep(250ms)
+    }
+
+    expect shows(game, "Finished at 8:21 am") and shows(game, "A new best!")
+    game.signal(:kill)
+    expect read_file(record_at_home) == `{"best_scores":[70]}`
+    next = open_game("--week")
+    expect shows(next, "Monday 1 60 40 70 passed") and shows(next, "Tuesday 2 50 50 - open")
   })
 }

@@ -81,7 +81,19 @@ pub fn next_order(work: Shift, habits: Habits = Habits {}) -> Order {
   if habits.uses_bucket and chase_drip(work) is some(order) { order } else { wash(work) }
 }
 
-// Gives his next order, and waits for the one after.
+// Gives this order, and waits until it's time for the next.
+pub fn carry_out(edit work: Shift, order: Order) {
+  match order {
+    :crank(winches, direction) => work.crank(winches, direction)
+    :wipe => work.wipe()
+    :pour => work.pour()
+    :rest => {}
+  }
+
+  for _ in 0..ticks_per_key { work.tick() }
+}
+
+// Does the same with his next order in a whole game, which may send him home early.
 pub fn take_turn(edit game: App) {
   match next_order(game.shift) {
     :crank(winches, direction) => game.crank(winches, direction)

@@ -307,19 +307,23 @@ fn Player.on(today: Day) -> Player {
   player
 }
 
-// Types the scripted player's next key, and waits for the one after.
-fn Player.follow_script(edit self) {
-  match scripted.next_order(@app.shift) {
+pub fn key_for(order: scripted.Order) -> Text {
+  match order {
     :crank(winches, direction) => {
       key = winch_keys.first_where(each => (each.1, each.2) == (winches, direction))
         else panic("it has a key")
-      @press("{key.0}")
+      "{key.0}"
     }
-    :wipe => @press(" ")
-    :pour => @press("b")
-    :rest => {}
+    :wipe => " "
+    :pour => "b"
+    :rest => ""
   }
+}
 
+// Types the scripted player's next key, and waits for the one after.
+fn Player.follow_script(edit self) {
+  order = scripted.next_order(@app.shift)
+  if order is not :rest { @press(key_for(order)) }
   for _ in 0..scripted.ticks_per_key { @app.tick() }
 }
 
