@@ -27,6 +27,8 @@ pub type App {
       if Int(earlier) < Int(today) { contract.record.has_passed(earlier) }
     }
   }
+  // **Finishing early always scores 70.**
+  claim if @finished_at is some(now) { now < shift.deadline and @shift.score() == 70 }
 
 pub fn App.new(number: u32) -> App { App { shift: Shift.new(number) } }
 
@@ -63,7 +65,41 @@ pub fn App.crank(edit self, winches: Winches, direction: Direction) {
   @shift.crank(winches, direction)
 }
 
+spec fn after_wipe(before: Shift) -> Shift {
+  var after = copy before
+  after.wipe()
+  after
+}
+
+spec fn after_tick(before: Shift) -> Shift {
+  var after = copy before
+  after.tick()
+  after
+}
+
+// **A shift never ends by itself before nine while any pane is dirty.** It's left as `work` is,
+// unless that's spotless and will stay so.
+spec fn App.has_gone_on_from(self, work: Shift) -> Bool {
+  if not work.is_over() and work.wall.is_spotless() and work.at_nine().score() == 70 {
+    @finished_at == work.now and identical(@shift, work.at_nine())
+  } else {
+    @finished_at is none and identical(@shift, work)
+  }
+}
+
+// Whether the record is at least as good as the day's score, if there is one yet.
+spec fn App.has_recorded_score(self) -> Bool {
+  if @shift.score() is some(score) and @shift.day is some(today) {
+    @week is some(contract) and contract.record.best(today) is some(best) and best >= score
+  } else {
+    true
+  }
+}
+
 pub fn App.wipe(edit self) {
+  claim (old @shift).is_over() or @has_gone_on_from(after_wipe(old @shift))
+  claim (old @shift).is_over() or @has_recorded_score()
+
   if @shift.is_over() { return }
   @shift.wipe()
   @go_home_if_done()
@@ -73,6 +109,9 @@ pub fn App.wipe(edit self) {
 pub fn App.pour(edit self) { @shift.pour() }
 
 pub fn App.tick(edit self) {
+  claim (old @shift).is_over() or @has_gone_on_from(after_tick(old @shift))
+  claim (old @shift).is_over() or @has_recorded_score()
+
   if @shift.is_over() { return }
   @shift.tick()
   @go_home_if_done()
@@ -91,6 +130,8 @@ fn App.go_home_if_done(edit self) {
 // Lets the rest of the morning go by with no more work.
 pub fn App.knock_off(edit self) {
   claim @shift.is_over()
+  claim @finished_at == old @finished_at
+  claim (old @shift).is_over() or @has_recorded_score()
 
   if @shift.is_over() { return }
   @shift = @shift.at_nine()
@@ -99,6 +140,8 @@ pub fn App.knock_off(edit self) {
 
 // Records a day that has just reached nine. A second call would make its score a tie with itself.
 fn App.record_score(edit self) {
+  claim @has_recorded_score()
+
   if @shift.score() is some(score) and @shift.day is some(today) and edit @week is some(contract) {
     contract.finish(today, score)
   }

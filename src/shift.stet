@@ -265,6 +265,10 @@ pub fn Shift.tick(edit self) {
 // How the morning ends if there's no more work. Drips still run, so stopping early can't save a
 // pane that they'd have spoiled.
 pub fn Shift.at_nine(self) -> Shift {
+  claim never panics
+  claim result.is_over() and result.day == @day
+  claim result.wall.dirt_at_dawn == @wall.dirt_at_dawn
+
   var rest = copy self
   while not rest.is_over() { rest.tick() }
   rest

@@ -55,7 +55,11 @@ pub fn Wall.is_bucket_full(self) -> Bool { @bucket_size == some(@deposits.bucket
 
 pub fn Wall.clean_panes(self) -> Int { @deposits.panes.count(each => each.is_clean()) }
 
-pub fn Wall.is_spotless(self) -> Bool { @clean_panes() == tower.pane_count }
+pub fn Wall.is_spotless(self) -> Bool {
+  claim result == every glass in @deposits.panes { glass.grime == 0 and glass.runoff == 0 }
+
+  @clean_panes() == tower.pane_count
+}
 
 pub fn Wall.streaks(self) -> Int {
   @deposits.panes.sum(each => each.streaks.count(is_streaked => is_streaked))
