@@ -22,6 +22,8 @@ A tilt of one row rolls the bucket alone, and two slide you as well. Three is fa
 
 To begin, press W and K, and tap Space as you slide. When drips gather at a gap `▽`, ease off to one row and roll the bucket under it.
 
+A spotless tower ends the shift. Once all 70 panes are clean you go straight to the final picture, which says when you finished and how many seconds you had to spare. That's only for show, and isn't saved. If a drip, or a slop from a tilted deck, would still spoil a pane before nine, the shift goes on until you've dealt with it.
+
 ## The week
 `--week` opens a board of five days. Keys 1 to 5 start one, and passing a day opens the next. Beside a day's final picture, R plays it again and N goes back to the board.
 
@@ -35,7 +37,7 @@ To begin, press W and K, and tap Space as you slide. When drips gather at a gap 
 
 In a week the bucket fills, and then it reads `FULL!` and catches nothing. B pours it out as one drip `◆`, which streaks a pane on each floor below for as long as it lasts, and can't be caught.
 
-Each day's best score is saved at nine, in `~/.local/share/drips/week.json`, or in FILE with `--week --save FILE`. Delete that file for a fresh week. If it's damaged or can't be read, the game names it and exits with 1.
+Each day's best score is saved as soon as the shift ends, in `~/.local/share/drips/week.json`, or in FILE with `--week --save FILE`. Delete that file for a fresh week. If it's damaged or can't be read, the game names it and exits with 1.
 
 ## What's proved
 These hold for every tick, wipe, pour and winch order in a shift, and none of those can panic.
@@ -48,6 +50,7 @@ These hold for every tick, wipe, pour and winch order in a shift, and none of th
 - The bucket never holds more than its size. It catches as much as fits of each drip that's hanging or falling within two columns of its middle, from the row of its mouth to two rows above, and the oldest goes in first. The rest of a drip carries on with its wait unchanged. It catches no other drip, and never a poured one.
 - The bucket loses dirt only when it slams into a stop or is poured. Either makes one drip in the bucket's column, on the ledge that's within its reach. A pour empties it, and does nothing on a single tower. How hard a slam has to be, and the limit of six units, are only tested.
 - The score is the number of panes with no grime and no streak. There's none before the deadline, and the shift doesn't change after it. That the deadline is four minutes in is only tested.
+- A wipe or a tick ends the shift early just when it leaves every pane clean, and skipping to nine from there would score 70. So finishing early always scores 70, and the finishing time is that moment's. A skip from the pause never counts as finishing early. That a skip ends just as waiting would is only tested.
 - An order goes only to the winches that it names. It's taken unless it would pass the roof or the pavement, tilt the deck by more than three rows, or get more than three rows ahead. Each end then moves toward its own goal, a third of a row in each tick.
 - The deck stays between the roof and the pavement, and never tilts by more than three rows. The washer and the bucket stay between its ropes.
 - The washer never slides onto an open window. He's at one only if it opened on him, or a winch took him there.
@@ -55,11 +58,11 @@ These hold for every tick, wipe, pour and winch order in a shift, and none of th
 These hold for the week.
 
 - A day can be played only if the game's record has every earlier day at or above its pass mark, and starting such a day always works. The board gets its locked, open and passed from the same rule.
-- While a game runs, none of its best scores goes down or gets lost. When a day's score is recorded, either a save of it succeeds or the result holds the reason why not. That it's recorded just when a shift reaches nine is only tested.
+- While a game runs, none of its best scores goes down or gets lost. A day's score is recorded by the wipe, tick or skip that ends its shift. Then either a save of it succeeds or the result holds the reason why not. That it's recorded at no other time is only tested.
 - The text that a save makes from the old record and the game's reads back, with each day's score at least as high as in both. No other code changes a file. That this text gets to the disk whole, through a kill, a power cut or another game's save, is only tested.
 
 ## What's only tested
-- All that's drawn, including that the final picture shows every streak, and the score on the screen. The drawing's arithmetic is partly checked at run time.
+- All that's drawn, including that the final picture shows every streak, and the score and the finishing time on the screen. The drawing's arithmetic is partly checked at run time.
 - The keys, the pause and the pace of the clock.
 - How the washer and the bucket slide, when gusts blow and windows open, and that a window stops the washer only when it's in his way.
 - Where a new tower's gaps are, and how much grime it has.
