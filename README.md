@@ -40,7 +40,7 @@ In a week the bucket fills, and then it reads `FULL!` and catches nothing. B pou
 Each day's best score is saved as soon as the shift ends, in `~/.local/share/drips/week.json`, or in FILE with `--week --save FILE`. Delete that file for a fresh week. If it's damaged or can't be read, the game names it and exits with 1.
 
 ## What's proved
-These hold for every tick, wipe, pour and winch order in a shift, and none of those can panic.
+These hold for every wipe, pour and winch order in a shift, and for every tick, which is a twentieth of a second. None of those can panic, though that isn't proved of the save at the end of a day.
 
 - Dirt is never made or lost: the amounts on the glass, in the bucket and on the street always add up to what was there at dawn.
 - Each drip, when its wait at a spot is up, moves one spot: straight down if that's open, and otherwise toward its ledge's nearest open gap. If there's no open gap, it stays. It never climbs, or goes through a ledge into an open window. Only a wipe of the pane that it's on moves it faster, down to that pane's ledge. How long it waits, and which window is open, are only tested.
@@ -50,22 +50,25 @@ These hold for every tick, wipe, pour and winch order in a shift, and none of th
 - The bucket never holds more than its size. It catches as much as fits of each drip that's hanging or falling within two columns of its middle, from the row of its mouth to two rows above, and the oldest goes in first. The rest of a drip carries on with its wait unchanged. It catches no other drip, and never a poured one.
 - The bucket loses dirt only when it slams into a stop or is poured. Either makes one drip in the bucket's column, on the ledge that's within its reach. A pour empties it, and does nothing on a single tower. How hard a slam has to be, and the limit of six units, are only tested.
 - The score is the number of panes with no grime and no streak. There's none before the deadline, and the shift doesn't change after it. That the deadline is four minutes in is only tested.
-- A wipe or a tick ends the shift early just when it leaves every pane clean, and skipping to nine from there would score 70. So finishing early always scores 70, and the finishing time is that moment's. A skip from the pause never counts as finishing early. That a skip ends just as waiting would is only tested.
+- A shift finishes early as soon as every pane is clean and skipping to nine would score 70, and at no other time. So finishing early always scores 70, and the finishing time is that moment's. A skip from the pause never counts as finishing early. That a skip ends the same way as waiting for nine is only tested.
 - An order goes only to the winches that it names. It's taken unless it would pass the roof or the pavement, tilt the deck by more than three rows, or get more than three rows ahead. Each end then moves toward its own goal, a third of a row in each tick.
 - The deck stays between the roof and the pavement, and never tilts by more than three rows. The washer and the bucket stay between its ropes.
-- The washer never slides onto an open window. He's at one only if it opened on him, or a winch took him there.
+- While both winches are still, the washer never slides onto an open window. He shouldn't while one turns either, but that isn't fully proved.
 
 These hold for the week.
 
 - A day can be played only if the game's record has every earlier day at or above its pass mark, and starting such a day always works. The board gets its locked, open and passed from the same rule.
-- While a game runs, none of its best scores goes down or gets lost. A day's score is recorded by the wipe, tick or skip that ends its shift. Then either a save of it succeeds or the result holds the reason why not. That it's recorded at no other time is only tested.
-- The text that a save makes from the old record and the game's reads back, with each day's score at least as high as in both. No other code changes a file. That this text gets to the disk whole, through a kill, a power cut or another game's save, is only tested.
+- While a game runs, none of its best scores goes down or gets lost.
+- When a day's shift ends, that day's best is at least the shift's score. That a best is never higher than you've earned is only tested.
+- When the game records a score, it either saves it or keeps the reason why it couldn't, for the result to show.
+- Given the file's scores and the game's, a save makes a record that reads back, with each day's score at least as high as in both. Nothing but a save changes a file.
 
 ## What's only tested
 - All that's drawn, including that the final picture shows every streak, and the score and the finishing time on the screen. The drawing's arithmetic is partly checked at run time.
 - The keys, the pause and the pace of the clock.
 - How the washer and the bucket slide, when gusts blow and windows open, and that a window stops the washer only when it's in his way.
 - Where a new tower's gaps are, and how much grime it has.
-- Each day's terms, what counts as a new best, and that a damaged record is refused and left alone.
+- Each day's terms, and what counts as a new best.
+- Reading and writing the record's file: that a game starts with the saved scores, that a save takes in those that are already there, and that a damaged file is refused and left alone. So it's only tested that a saved score survives a restart, a kill, a power cut or another game's save.
 
 A scripted player, at four keys a second, checks that minding the bucket can score 70 and that ignoring it does worse. He passes all five days, and fails Thursday and Friday if he doesn't pour.
