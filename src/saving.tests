@@ -2,7 +2,8 @@
 import tasks
 import extra/tui
 import server/scenarios {
-  HostProcess, becomes_true, read_file, run_command, start_command, write_file,
+  HostProcess, becomes_true, main_host, read_file, remove_file, run_command, start_command,
+  write_file,
 }
 import ./main
 import ./scripted
@@ -115,5 +116,63 @@ test "a game that's killed at an early finish has saved its 70, and not the time
     expect read_file(record_at_home) == `{"best_scores":[70]}`
     next = open_game("--week")
     expect shows(next, "Monday 1 60 40 70 passed") and shows(next, "Tuesday 2 50 50 - open")
+  })
+}
+
+// What the game printed once it had put the terminal back.
+fn last_words(game: HostProcess) -> Text {
+  output = game.terminal_output()
+  after = output.cut_text("\x1b[?1049l").1 else panic("the terminal wasn't put back")
+  after.trim()
+}
+
+fn make_folder(path: Str) {
+  main_host().edit_disk(disk => { disk.folders[path] = true })
+}
+
+// A game at the board, which couldn't save Monday's 1 because there's no folder "later".
+fn game_with_unsaved_score() -> HostProcess {
+  game = open_game("--week --save later/w.json")
+  press(game, "1   ", "Clean panes 1 of 70")
+  press(game, "pf", "Score 1 of 70")
+  press(game, "n", "Monday 1 60 40 1 open")
+  game
+}
+
+test "the board says that a score isn't saved, and leaving saves it if it can" with scenarios {
+  (key, exit_code) = each(("q", 0), ("\x03", 130))
+  at_home(() => {
+    game = game_with_unsaved_score()
+    expect shows(game, "Not saved: no such file or folder.")
+    make_folder("later")
+    game.type_text(key)
+    expect game.wait_for_exit(5s) == exit_code and last_words(game) == ""
+    expect shows(open_game("--week --save later/w.json"), "Monday 1 60 40 1 open")
+  })
+}
+
+test "if the score still can't be saved, Q says so in one line and exits with 1" with scenarios {
+  keys = each("q", "1 pq")
+  at_home(() => {
+    game = game_with_unsaved_score()
+    game.type_text(keys)
+    expect game.wait_for_exit(5s) == 1
+    expect last_words(game)
+      == "drips: the record later/w.json was not saved: no such file or folder"
+  })
+}
+
+test "once a later save has worked, nothing says Not saved and leaving writes nothing"
+    with scenarios {
+  at_home(() => {
+    game = game_with_unsaved_score()
+    make_folder("later")
+    press(game, "1 pf", "Score 0 of 70")
+    expect not shows(game, "Not saved")
+    press(game, "n", "Monday 1 60 40 1 open")
+    expect not shows(game, "Not saved") and read_file("later/w.json") == `{"best_scores":[1]}`
+    remove_file("later/w.json")
+    game.type_text("q")
+    expect game.wait_for_exit(5s) == 0 and read_file("later/w.json") is none
   })
 }
