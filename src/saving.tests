@@ -176,3 +176,71 @@ test "once a later save has worked, nothing says Not saved and leaving writes no
     expect game.wait_for_exit(5s) == 0 and read_file("later/w.json") is none
   })
 }
+
+type Try { is_disk_full: Bool, wipes_a_pane: Bool }
+type Tries = List<Try> where 1 <= it.size <= 3
+
+// The keys lead there from a result.
+table LastScreen | keys: Str | words: Str {
+  result         | ""        | "Offices open"
+  board          | "n"       | "start a day"
+  briefing       | "r"       | "Space start"
+  pause          | "n1 p"    | "Paused"
+}
+
+table WayOut | exit_code: Int {
+  quit       | 0
+  ctrl_c     | 130
+  sigterm    | 143
+  hang_up    | 129
+}
+
+fn leave(game: HostProcess, way: WayOut) -> Int? {
+  match way {
+    :quit => game.type_text("q")
+    :ctrl_c => game.type_text("\x03")
+    :sigterm => game.signal(:term)
+    :hang_up => game.signal(:hup)
+  }
+
+  game.wait_for_exit(20s)
+}
+
+fn set_disk_full(is_full: Bool) {
+  main_host().edit_disk(disk => {
+    disk.free_bytes = if is_full { 0 } else { 1000 }
+  })
+}
+
+test "however I leave, my best score is saved, or I'm told that it isn't" (
+  tries: Tries,
+  screen: LastScreen,
+  is_disk_full: Bool,
+  way: WayOut,
+) with scenarios {
+  at_home(() => {
+    game = open_game("--week")
+    for at, attempt in tries {
+      set_disk_full(attempt.is_disk_full)
+      press(game, if at == 0 { "1 " } else { "r " }, "Clean panes 0 of 70")
+      if attempt.wipes_a_pane { press(game, "  ", "Clean panes 1 of 70") }
+      press(game, "pf", "Offices open")
+    }
+
+    earned = "\{\"best_scores\":[{if tries.any(each => each.wipes_a_pane) { 1 } else { 0 }}]}"
+    was_saved = read_file(record_at_home) == earned
+    press(game, screen.keys, screen.words)
+    if screen is :result | :board { expect shows(game, "Not saved: the disk") == not was_saved }
+
+    set_disk_full(is_disk_full)
+    exit_code = leave(game, way)
+    if was_saved or not is_disk_full {
+      expect read_file(record_at_home) == earned
+      expect last_words(game) == "" and exit_code == way.exit_code
+    } else {
+      expect last_words(game)
+        == "drips: the record {record_at_home} was not saved: the disk is full"
+      expect exit_code == if way == :quit { 1 } else { way.exit_code }
+    }
+  })
+}
