@@ -15,6 +15,7 @@
 9. A saved best score never goes down or gets lost, even if the game is killed while saving, or two games are open.
 10. A shift never ends by itself before nine while any pane is dirty.
 11. Finishing early always scores 70, and on a day that's saved at once, like any other score.
+12. When I quit, each best score that I've earned is saved, or I'm told that it isn't.
 
 ## Other rules
 - Each pane starts with 2 to 4 units of grime. A wipe takes half a second, and removes up to 3 units of grime, or if there's none, 1 unit of runoff. A pane's streaks go with its last unit.
@@ -41,7 +42,8 @@
 - A day's best score is saved as soon as a shift reaches nine, also by skipping or finishing early. A shift that's quit or restarted records nothing, and a single tower reads and writes no record.
 - A day's first score is a new best, even 0. A tie isn't, and nor is a score that another open game has already beaten. A game learns of the other's scores when it saves.
 - No record means a fresh week. One that can't be read or is damaged is named and left alone, and the game exits with 1. An empty file is damaged, and so is a score that no game could have saved.
-- If saving fails, the result says so. The score still counts until I quit, and goes into the next save that works.
+- While the latest save has failed, the result and the board say "Not saved", and why. The score still counts, and goes into the next save that works.
+- Leaving then, by Q, Ctrl-C or a signal such as SIGTERM, tries the save once more. If that fails too, one line on standard error names the record and gives the reason, and Q exits with 1. Ctrl-C and signals keep their own exits. With no failed save outstanding, leaving writes nothing.
 - The record's folder under the home folder is made at the first save, but a folder that `--save` names isn't. With no HOME and no `--save`, a week doesn't start, and the game exits with 1.
 - A save waits up to 3 seconds for another game's, and then counts as failed.
 - `--week` with `--tower`, or `--save` without `--week`, is bad usage, and exits with 2.

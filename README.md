@@ -39,6 +39,8 @@ In a week the bucket fills, and then it reads `FULL!` and catches nothing. B pou
 
 Each day's best score is saved as soon as the shift ends, in `~/.local/share/drips/week.json`, or in FILE with `--week --save FILE`. Delete that file for a fresh week. If it's damaged or can't be read, the game names it and exits with 1.
 
+If a save fails, the result and the board say "Not saved" until one works. Leaving tries once more, and if that fails too, the game says so on standard error, and Q exits with 1.
+
 ## What's proved
 These hold for every wipe, pour and winch order in a shift, and for every tick, which is a twentieth of a second. None of those can panic, though that isn't proved of the save at the end of a day.
 
@@ -61,6 +63,7 @@ These hold for the week.
 - While a game runs, none of its best scores goes down or gets lost.
 - When a day's shift ends, that day's best is at least the shift's score. That a best is never higher than you've earned is only tested.
 - When the game records a score, it either saves it or keeps the reason why it couldn't, for the result to show.
+- The last try at a failed save is one save of all the game's best scores, and it keeps the reason if that fails too. With no failed save outstanding, it saves nothing. That every way of leaving makes that try, and prints the reason, is only tested.
 - Given the file's scores and the game's, a save makes a record that reads back, with each day's score at least as high as in both. Nothing but a save changes a file.
 
 ## What's only tested

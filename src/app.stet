@@ -147,6 +147,10 @@ fn App.record_score(edit self) {
   }
 }
 
+pub fn App.retry_save(edit self) {
+  if edit @week is some(contract) { contract.retry_save() }
+}
+
 pub fn App.retry(edit self) {
   if @shift.day is some(today) { @start_day(today) } else { self = App.new(@shift.number) }
 }

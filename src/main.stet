@@ -4,6 +4,7 @@
 import cli
 import io
 import screen_io { ScreenIo }
+import system
 import terminal
 import extra/term_ui as ui
 import ./app { App }
@@ -25,20 +26,30 @@ data Options {
 
 Options is cli.Cli { tower as "--tower N", save as "--save FILE" }
 
-// How long the program has to finish after a signal such as SIGTERM.
-const time_to_stop = 5s
+// How long the program has to finish after a signal such as SIGTERM. A save that's under way and
+// the last try may both have to wait.
+const time_to_stop = record_file.longest_wait * 2 + 2s
 
 // Takes over the terminal, runs the view until it ends, and then puts the terminal back.
 fn run_on_screen(edit app: App) -> ui.Ending {
   (ending, received) = terminal.full_screen(time_to_stop, screen => with ScreenIo = screen.io() {
-    ui.run(edit app, (edit draft, edit provider) => with ui.View = edit provider {
+    how = ui.run(edit app, (edit draft, edit provider) => with ui.View = edit provider {
       view.show(edit draft)
     })
+
+    // This comes before the terminal is put back, after which Ctrl-C or a signal would kill it.
+    app.retry_save()
+    how
   })
 
   // If a signal stopped the program, it exits by that signal once main has returned.
   if received is some(signal) { Signals.exit_with_signal(signal) }
   ending
+}
+
+table exit_code_for(ending: ui.Ending) -> u8 {
+  :quit        => 0
+  :interrupted => 130  // as a shell reports Ctrl-C
 }
 
 data CannotStart { message: LogLine }
@@ -69,12 +80,14 @@ fn main() -> u8 {
     App.new(options.tower else u32(Random.below(10_000)))
   }
 
-  ending = run_on_screen(edit app) catch e {
-    return io.report(1, "drips: can't use the terminal: {e}")
+  exit_code = exit_code_for(run_on_screen(edit app)) catch e {
+    io.report(1, "drips: can't use the terminal: {e}")
   }
 
-  match ending {
-    :quit => 0
-    :interrupted => 130  // as a shell reports Ctrl-C
+  if app.week is some(contract) and contract.why_not_saved() is some(reason) {
+    Log.line("drips: the record {contract.file.path} was not saved: {system.unquoted_line(reason)}")
+    if exit_code == 0 { return 1 }
   }
+
+  exit_code
 }

@@ -2,11 +2,12 @@
 import io
 import json
 import settings
+import tasks
 import ./record { Record }
 
 // How long a save waits for another game's. The screen is frozen meanwhile, and that game may have
 // been suspended.
-const longest_wait = 3s
+pub const longest_wait = 3s
 
 // `folder` is made at the first save, if the player didn't choose the place.
 pub type RecordFile { pub readonly path: Path, folder: Path? = none }
@@ -63,8 +64,8 @@ fn with_scores(saved: Record, scores: Record) -> Text {
 pub fn RecordFile.save(self, scores: Record) -> Record {
   var saved = Record.new()
 
-  // A signal that comes at nine doesn't cancel the save.
-  as_cleanup(() => {
+  // A signal doesn't cancel a save, or cut its wait short.
+  tasks.uncanceled(forever, () => {
     if @folder is some(folder) { io.make_folders(folder) }
     io.update(@path, wait: longest_wait, contents => {
       saved = parse(contents)

@@ -244,3 +244,19 @@ test "however I leave, my best score is saved, or I'm told that it isn't" (
     }
   })
 }
+
+test "a signal that comes while a save waits for another game's doesn't hide the loss"
+    with scenarios {
+  // The first save is waiting at 100 ms, and the last try at 4 s.
+  (keys, delay) = each(("pf", 100ms), ("pfq", 4s))
+  at_home(() => {
+    (stuck, game) = (open_game("--week --save w.json"), open_game("--week --save w.json"))
+    scenarios.set_disk_fault(:slow(30s))
+    stuck.type_text("1 pf")
+    _ = tasks.sleep(1s)
+    game.type_text("1 {keys}")
+    _ = tasks.sleep(delay)
+    expect leave(game, :sigterm) == 143
+    expect last_words(game) == "drips: the record w.json was not saved: it's busy"
+  })
+}

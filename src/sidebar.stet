@@ -15,6 +15,7 @@ const opening_minute = 9 * 60
 const seconds_to_hurry = 30
 
 const strong = Style { bold: true }
+const warning = Style { color: palette.alarm, bold: true }
 pub const key_style = Style { color: palette.drip, bold: true }
 
 pub fn show(work: Shift) {
@@ -82,9 +83,11 @@ fn day_result(today: Day, points: Int, outcome: Outcome) {
   }
 
   ui.label(if outcome.is_new_best { "A new best!" } else { "Not a new best." })
-  if outcome.why_not_saved is some(reason) {
-    ui.text("Not saved: {reason}.", style: Style { color: palette.alarm, bold: true })
-  }
+  if outcome.why_not_saved is some(reason) { show_not_saved(reason) }
+}
+
+pub fn show_not_saved(reason: Str, align: ui.Align = :left) {
+  ui.text("Not saved: {reason}.", style: warning, align: align)
 }
 
 table verdict(points: Int) -> Str {

@@ -118,7 +118,9 @@ fn key_line(keys: [(Str, Str)]) {
 
 fn week_board(edit app: App) {
   ui.dialog("board", "A week's contract", width: :fixed(min_columns), gap: 1, () => {
-    board.show(app.week?.record else panic("only a week has a board"))
+    contract = app.week else panic("only a week has a board")
+    board.show(contract.record)
+    if contract.why_not_saved() is some(reason) { sidebar.show_not_saved(reason, :center) }
     key_line([("1 to 5", "start a day"), ("Q", "quit")])
     for today in Day.all {
       if ui.is_pressed(:char(board.key(today))) { app.start_day(today) }

@@ -552,3 +552,17 @@ test "an early finish leaves room for the keys, whatever the reason that it wasn
     expect words.ends_with("Q quit")
   }
 }
+
+test "the fullest board has room to say that a score isn't saved" {
+  var player = Player.on(:monday)
+  io.save("week.json", "hello")
+  player.press(" pfn")
+  for words in [
+    "Monday 1 60 40 40",
+    "Total 269 of 350",
+    "Not saved: the record is damaged.",
+    "Q quit",
+  ] {
+    expect player.shows(words)
+  }
+}

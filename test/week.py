@@ -17,22 +17,40 @@ def start(arguments, **streams):
     return subprocess.Popen([os.environ["PROGRAM"], *arguments], env=environment, **streams)
 
 
+class Game:
+    """A week at its board, on a terminal of 72 by 22."""
+
+    def __init__(self, *arguments):
+        self.keyboard, terminal = pty.openpty()
+        termios.tcsetwinsize(terminal, (22, 72))
+        self.process = start(
+            ["--week", *arguments], stdin=terminal, stdout=terminal, stderr=subprocess.PIPE, text=True
+        )
+        os.close(terminal)
+        self.press("", "locked")
+
+    def press(self, keys, words):
+        """Types the keys, and waits for these words to be drawn."""
+        os.write(self.keyboard, keys.encode())
+        self.drawn = b""
+        while words.encode() not in self.drawn:
+            self.drawn += os.read(self.keyboard, 65536)
+
+    def leave(self, keys):
+        """Types the keys, and returns the exit code and standard error."""
+        os.write(self.keyboard, keys.encode())
+        try:
+            while os.read(self.keyboard, 65536):
+                pass
+        except OSError:
+            pass  # The game has closed the terminal.
+        errors = self.process.communicate()[1]
+        return self.process.returncode, errors
+
+
 def skip_monday(*arguments):
     """Skips Monday to nine and quits, with no pause between the keys."""
-    keyboard, terminal = pty.openpty()
-    termios.tcsetwinsize(terminal, (22, 72))
-    game = start(["--week", *arguments], stdin=terminal, stdout=terminal)
-    os.close(terminal)
-    drawn = b""
-    while b"locked" not in drawn:
-        drawn += os.read(keyboard, 65536)
-    os.write(keyboard, b"1 pfq")
-    try:
-        while os.read(keyboard, 65536):
-            pass
-    except OSError:
-        pass  # The game has closed the terminal.
-    assert game.wait() == 0
+    assert Game(*arguments).leave("1 pfq") == (0, "")
 
 
 skip_monday("--save", "mine.json")
@@ -46,3 +64,16 @@ for name in ["hello.txt", "pipe"]:
     game = start(["--week", "--save", name], stderr=subprocess.PIPE, text=True)
     assert name in game.communicate()[1] and game.returncode == 1
 assert pathlib.Path("hello.txt").read_text() == "hello"
+
+# Leaving tries a failed save once more, and says so if that fails too.
+not_saved = "drips: the record later/w.json was not saved: no such file or folder\n"
+games = [Game("--save", "later/w.json") for _ in range(4)]
+for game in games:
+    game.press("1 pfn", "Not saved: no such file or folder.")
+assert games[0].leave("q") == (1, not_saved)
+assert games[1].leave("\x03") == (130, not_saved)
+games[2].process.terminate()
+assert games[2].leave("") == (-signal.SIGTERM, not_saved)
+os.mkdir("later")
+assert games[3].leave("q") == (0, "")
+assert pathlib.Path("later/w.json").read_text() == '{"best_scores":[0]}'
