@@ -79,7 +79,7 @@ test "a record that's damaged while the game is open is left alone" {
   expect io.read_text("week.json") == "hello"
 }
 
-fn working_on(take work: Shift) -> App {
+pub fn working_on(take work: Shift) -> App {
   App { shift: work, week: Week.open(RecordFile.at("week.json")), has_begun: true }
 }
 

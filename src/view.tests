@@ -566,3 +566,42 @@ test "the fullest board has room to say that a score isn't saved" {
     expect player.shows(words)
   }
 }
+
+const runoff_warning = "A drip or slop is coming"
+
+// A player who's partway through this shift, on the smallest screen.
+fn Player.working_on(take work: Shift) -> Player {
+  Player { app: app.working_on(work), session: ui.Session.new((min_columns, min_rows)) }
+}
+
+test "a spotless tower warns of the drip that keeps the shift going" {
+  var player = Player.working_on(shift.last_pane(grime: 3, gap: 15, now: 4000))
+  expect player.shows("69 of 70") and not player.shows(runoff_warning)
+  player.press(" ")
+  expect player.shows("70 of 70") and player.shows(runoff_warning)
+  sets_bucket = each(true, false)
+  if sets_bucket {
+    player.press("k", ticks: 15)
+    player.press("i", ticks: 1)
+    expect player.shows("Score 70 of 70") and player.shows_a_finishing_line()
+  } else {
+    while player.shows(runoff_warning) { player.app.tick() }
+    expect player.shows("Clean panes 69 of 70")
+    player.press("pf")
+    expect player.shows("Score 67 of 70")
+  }
+
+  expect not player.shows(runoff_warning)
+}
+
+test "it warns of a slop that a later gust will cause, until the deck is level" {
+  var work = shift.with_gust(shift.last_pane(grime: 3, gap: 9, now: 4000), starts: 4100)
+  work.wipe()
+  for _ in 0..80 { work.tick() }
+  var player = Player.working_on(work)
+  player.press("k", ticks: 1)
+  expect player.app.shift.wall.drips.is_empty() and player.shows(runoff_warning)
+  player.press("i", ticks: 1)
+  expect player.shows("Score 70 of 70") and player.shows_a_finishing_line()
+  expect not player.shows(runoff_warning)
+}
