@@ -3,8 +3,10 @@
 import io
 import random
 import system { FakeDisk }
+import ./palette
 import ./record_file { RecordFile }
 import ./scripted
+import ./tower
 import ./week { Week }
 
 with Fs, Disk, FileInfo, FileControl = FakeDisk.new()
@@ -18,9 +20,11 @@ fn Player.new(size: (Int, Int) = (80, 24)) -> Player {
   player
 }
 
-fn Player.screen(edit self) -> Text {
-  @session.render((edit provider) => with ui.View = edit provider { show(edit @app) }).text()
+fn Player.frame(edit self) -> tui.Frame {
+  @session.render((edit provider) => with ui.View = edit provider { show(edit @app) })
 }
+
+fn Player.screen(edit self) -> Text { @frame().text() }
 
 // Whether the screen has these words, however far apart they're spaced.
 fn Player.shows(edit self, words: Str) -> Bool {
@@ -604,4 +608,33 @@ test "it warns of a slop that a later gust will cause, until the deck is level" 
   player.press("i", ticks: 1)
   expect player.shows("Score 70 of 70") and player.shows_a_finishing_line()
   expect not player.shows(runoff_warning)
+}
+
+test "the warning stands out whenever a spotless shift goes on, only then, and hides nothing" (
+  seed: u32,
+) {
+  var rng = random.new(seed)
+  (gap, now) = (tower.Column(rng.between(7, 11) + 6 * rng.below(5)), Size(rng.between(4000, 4700)))
+  work = shift.with_gust(shift.last_pane(grime: 3, gap: gap, now: now), now + rng.below(300))
+  var player = Player.working_on(work)
+  for _ in 0..20 {
+    player.press(rng.choice([" ", " ", " ", "w", "s", "i", "k", "b", "p"]) else never)
+    stage = player.app.stage()
+    is_held_up = player.app.shift.wall.clean_panes() == 70 and stage != :finished
+    warnings =
+      player.frame().runs().flat_map(line => line.filter(run => run.text.contains(runoff_warning)))
+    expect warnings.size == if is_held_up { 1 } else { 0 }
+    expect warnings.all(run => run.style.color == palette.alarm)
+    if stage == :working {
+      screen = player.screen()
+      for words in [
+        "Pass mark", "s left", "of 70", "glass", "bucket", "street", "needs", "Tilt", "P pause",
+      ] {
+        expect screen.contains(words)
+      }
+
+      expect screen.count("▇▇") == player.app.shift.wall.clean_panes()
+      for _ in 0..rng.below(30) { player.app.tick() }
+    }
+  }
 }
