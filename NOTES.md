@@ -1,7 +1,7 @@
 # Notes
 
 ## Open questions
-- Should a shift end when all 70 panes are clean, but runoff would still spoil one before nine? The owner asked for it to end as soon as they're clean, with 70, but by rule 4 that pane doesn't score. Rule 4 is kept, so that shift goes on until the tower is safe. Nothing on the screen says why.
+None.
 
 ## Rules that must always hold
 1. Dirt is never made or lost, not even by filling or pouring the bucket. Every unit is on the glass, in the bucket or on the street.
@@ -34,6 +34,7 @@
 - A window opens every 16 to 28 seconds, on the washer's floor or under any one of its gaps (the ground floor's have none). It gives 2 seconds' warning and stays open for 7. It doesn't stop the deck or the bucket, and it scores if it's clean. The washer can't slide onto it, even down a slope from the floor above, but a winch can take him to it and he can slide off it.
 - A drip that's still on a ledge at the deadline spoils nothing. Skipping to the deadline lets the drips run first.
 - A shift finishes early once all 70 panes are clean and would be at nine with no more keys. A drip that the bucket will catch, or that won't reach a pane by nine, doesn't hold it up. A slop that a later gust would send over a pane does.
+- While all 70 are clean and the shift goes on, paused or not, the sidebar warns "A drip or slop is coming". It does so at no other time, and displaces nothing.
 - After an early finish, the picture and the amounts of dirt are those at nine, as after a skip. The time that's shown is the working clock's when the shift ended. It isn't saved, so a quicker 70 is a tie.
 - A shift that's skipped to nine didn't finish early, even if a wipe that was waiting cleans the last pane. Nor did one whose last pane comes clean just as the clock reaches nine.
 - A streak that was wiped off isn't in the final picture.

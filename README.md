@@ -22,7 +22,7 @@ A tilt of one row rolls the bucket alone, and two slide you as well. Three is fa
 
 To begin, press W and K, and tap Space as you slide. When drips gather at a gap `▽`, ease off to one row and roll the bucket under it.
 
-A spotless tower ends the shift. Once all 70 panes are clean you go straight to the final picture, which says when you finished and how many seconds you had to spare. That's only for show, and isn't saved. If a drip, or a slop from a tilted deck, would still spoil a pane before nine, the shift goes on until you've dealt with it.
+A spotless tower ends the shift. Once all 70 panes are clean you go straight to the final picture, which says when you finished and how many seconds you had to spare. That's only for show, and isn't saved. If a drip, or a slop from a tilted deck, would still spoil a pane before nine, the sidebar warns "A drip or slop is coming", and the shift goes on until you've dealt with it.
 
 ## The week
 `--week` opens a board of five days. Keys 1 to 5 start one, and passing a day opens the next. Beside a day's final picture, R plays it again and N goes back to the board.

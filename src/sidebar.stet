@@ -22,7 +22,9 @@ pub fn show(work: Shift) {
   ui.column(width: :fixed(width), padding: (1, 0), () => {
     heading(work)
     clock(work)
-    ui.label("")
+
+    // A spotless tower's shift would be over, if nothing were going to spoil it.
+    ui.label(if work.wall.is_spotless() { "A drip or slop is coming" } else { "" }, style: warning)
     figure("Clean panes", "{work.wall.clean_panes()} of {tower.pane_count}")
     for floor in 0..tower.floors { map_row(work, floor) }
     ui.label("")
