@@ -12,23 +12,23 @@ import ./view
 
 const record_at_home = "/home/ada/.local/share/drips/week.json"
 
-fn at_home(scene: fn()) {
+pub fn at_home(scene: fn()) {
   scenarios.run(main.main, autostart: false, settings: ["HOME=/home/ada"], scene)
 }
 
-fn shows(game: HostProcess, words: Str) -> Bool {
+pub fn shows(game: HostProcess, words: Str) -> Bool {
   var pane = tui.Pane.new(80, 24, 0)
   _ = pane.push(game.terminal_output().bytes)
   pane.frame(0).text().words().list().join(" ").contains(words)
 }
 
 // Types the keys, and waits for the screen to show these words.
-fn press(game: HostProcess, keys: Str, words: Str) {
+pub fn press(game: HostProcess, keys: Str, words: Str) {
   game.type_text(keys)
   expect becomes_true(5s, () => shows(game, words))
 }
 
-fn open_game(arguments: Str) -> HostProcess {
+pub fn open_game(arguments: Str) -> HostProcess {
   game = start_command(arguments, has_terminal: true)
   press(game, "", "Q quit")
   game
