@@ -37,3 +37,36 @@ test "Up and Down work the right winch, and don't pause" with scenarios {
     expect not shows(game, "Paused")
   })
 }
+
+const work_keys: List<Text> = [
+  " ", "b", "B", "w", "W", "s", "S", "i", "I", "k", "K", "t", "T", "g", "G", "\x1b[A", "\x1b[B",
+  "\x1bOA", "\x1bOB",
+]
+
+type WorkKey = Int where 0 <= it < work_keys.size
+type Tap { delay_ms: u8, key: WorkKey }
+
+test "once I've paused, no key that I work with starts the clock again" (taps: List<Tap>)
+    with scenarios {
+  pause_key = each("\x1b", "p", "q")
+  at_home(() => {
+    game = game_at_work()
+    game.type_text(pause_key)
+    for tap in taps {
+      _ = tasks.sleep(Duration.from_ms(tap.delay_ms))
+      game.type_text(work_keys[tap.key])
+    }
+
+    expect_paused_at_dawn(game)
+  })
+}
+
+test "no character swallows an Esc that comes just before it" with scenarios {
+  key = "{Char(u8(each(32..128)))}"
+  if "pqrf".contains(key.lower_ascii()) { return }  // These have their own work in the pause.
+  at_home(() => {
+    game = game_at_work()
+    game.type_text("\x1b{key}")
+    expect_paused_at_dawn(game)
+  })
+}
