@@ -16,6 +16,7 @@ None.
 10. A shift never ends by itself before nine while any pane is dirty.
 11. Finishing early always scores 70, and on a day that's saved at once, like any other score.
 12. When I quit, each best score that I've earned is saved, or I'm told that it isn't.
+13. Once I've paused, no key that I work with starts the clock again.
 
 ## Other rules
 - Each pane starts with 2 to 4 units of grime. A wipe takes half a second, and removes up to 3 units of grime, or if there's none, 1 unit of runoff. A pane's streaks go with its last unit.
@@ -38,6 +39,8 @@ None.
 - After an early finish, the picture and the amounts of dirt are those at nine, as after a skip. The time that's shown is the working clock's when the shift ended. It isn't saved, so a quicker 70 is a tie.
 - A shift that's skipped to nine didn't finish early, even if a wipe that was waiting cleans the last pane. Nor did one whose last pane comes clean just as the clock reaches nine.
 - A streak that was wiped off isn't in the final picture.
+- Esc pauses however soon another key follows. In the pause, Space, B and the winches' keys do nothing, and only P or Esc goes on.
+- Alt and a letter count as Esc and then that letter, since a terminal sends the same bytes. Likewise Esc, then `[` or a capital O, then a third key, each within 50 ms, are read as one special key such as an arrow.
 - The clock stops during the briefing, in a pause, and while the terminal is too small. On a machine that can't keep up, the clock slows with the game.
 - Each day is always the same tower. A scripted player can pass all five at four keys a second, and without pouring fails Thursday and Friday.
 - A day's best score is saved as soon as a shift reaches nine, also by skipping or finishing early. A shift that's quit or restarted records nothing, and a single tower reads and writes no record.

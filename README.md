@@ -16,7 +16,7 @@ It needs a UTF-8 terminal of at least 72 by 22.
 | T, G | Turn both winches at once |
 | Space | Wipe the pane that's in brackets |
 | B | Pour the bucket out, in a week only |
-| P, Q or Esc | Pause. From there, F skips to the deadline, R starts again and Q quits |
+| P, Q or Esc | Pause. From there, P or Esc goes on, F skips to the deadline, R starts again and Q quits |
 
 A tilt of one row rolls the bucket alone, and two slide you as well. Three is faster, but the bucket slops when it hits the end. A gust pushes like two rows of tilt. An open window can't be wiped or slid past, and it plugs the gap above it, so drips take another, or wait if there's none.
 

@@ -32,8 +32,9 @@ const time_to_stop = record_file.longest_wait * 2 + 2s
 
 // Takes over the terminal, runs the view until it ends, and then puts the terminal back.
 fn run_on_screen(edit app: App) -> ui.Ending {
+  options = ui.Options { uses_alt: view.uses_alt }
   (ending, received) = terminal.full_screen(time_to_stop, screen => with ScreenIo = screen.io() {
-    how = ui.run(edit app, (edit draft, edit provider) => with ui.View = edit provider {
+    how = ui.run(edit app, options, (edit draft, edit provider) => with ui.View = edit provider {
       view.show(edit draft)
     })
 

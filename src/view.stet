@@ -15,6 +15,9 @@ const min_columns = 72
 const min_rows = picture.min_rows
 const max_columns = 110
 
+// Otherwise Esc and a quick second key would be read as one key with Alt, and wouldn't pause.
+pub const uses_alt = false
+
 const winch_keys: List<(Char, Winches, Direction)> = [
   ('w', :left, :up),
   ('s', :left, :down),
@@ -69,6 +72,9 @@ fn handle_work(edit app: App) {
 
   // Q is next to W, so it takes a second press to quit.
   if is_typed('p') or is_typed('q') or ui.is_pressed(:escape) { app.pause() }
+
+  // Esc and a quick O or [ might have begun an arrow's code, so they still come as one key.
+  if ui.is_pressed(:char('O'), :alt) or ui.is_pressed(:char('['), :alt) { app.pause() }
   if ui.every("tick", tick) { app.tick() }
 }
 
@@ -175,7 +181,7 @@ fn terms(today: Day) {
 fn pause_menu(edit app: App) {
   ui.dialog("pause", "Paused", width: :fixed(58), () => {
     key_line([("P", "go on"), ("F", "skip to nine"), ("R", "start again"), ("Q", "quit")])
-    if is_typed('p') or ui.is_pressed(:char(' ')) or ui.is_pressed(:escape) { app.resume() }
+    if is_typed('p') or ui.is_pressed(:escape) { app.resume() }
     if is_typed('f') { app.knock_off() }
     if is_typed('r') { app.retry() }
     if is_typed('q') { ui.quit() }

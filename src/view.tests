@@ -33,7 +33,7 @@ fn Player.shows(edit self, words: Str) -> Bool {
 
 // Types the keys, and then lets this many ticks go by.
 fn Player.press(edit self, keys: Str, ticks: Int = 0) {
-  @session.send_keys(keys)
+  @session.send_keys(keys, uses_alt)
   _ = @screen()
   for _ in 0..ticks {
     @session.advance(tick)
