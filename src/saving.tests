@@ -16,10 +16,14 @@ pub fn at_home(scene: fn()) {
   scenarios.run(main.main, autostart: false, settings: ["HOME=/home/ada"], scene)
 }
 
-pub fn shows(game: HostProcess, words: Str) -> Bool {
+pub fn frame_of(game: HostProcess) -> tui.Frame {
   var pane = tui.Pane.new(80, 24, 0)
   _ = pane.push(game.terminal_output().bytes)
-  pane.frame(0).text().words().list().join(" ").contains(words)
+  pane.frame(0)
+}
+
+pub fn shows(game: HostProcess, words: Str) -> Bool {
+  frame_of(game).text().words().list().join(" ").contains(words)
 }
 
 // Types the keys, and waits for the screen to show these words.
