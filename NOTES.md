@@ -38,6 +38,7 @@ None.
 - While all 70 are clean and the shift goes on, paused or not, the sidebar warns "A drip or slop is coming". It does so at no other time, and displaces nothing.
 - After an early finish, the picture and the amounts of dirt are those at nine, as after a skip. The time that's shown is the working clock's when the shift ended. It isn't saved, so a quicker 70 is a tie.
 - A shift that's skipped to nine didn't finish early, even if a wipe that was waiting cleans the last pane. Nor did one whose last pane comes clean just as the clock reaches nine.
+- No glyph in the scene or the final picture has its background's color, with 16 colors, 256 or true color.
 - A streak that was wiped off isn't in the final picture.
 - Esc pauses however soon another key follows. In the pause, Space, B and the winches' keys do nothing, and only P or Esc goes on.
 - Alt and a letter count as Esc and then that letter, since a terminal sends the same bytes. Likewise Esc, then `[` or a capital O, then a third key, each within 50 ms, are read as one special key such as an arrow.

@@ -1,19 +1,24 @@
 // The game's colors. Glyphs alone say all that a player needs, so it works without them too.
+// A terminal with 16 colors rounds many of these to the same one, and palette.tests checks that no
+// glyph is lost by that.
 import extra/tui { Color }
 
 pub const upright: Color = :rgb(36, 38, 46)
 pub const ledge: Color = :rgb(128, 128, 138)
+pub const sunlit_ledge: Color = :rgb(180, 180, 188)
 pub const ledge_mark: Color = :rgb(44, 44, 48)
 pub const glass: Color = :rgb(95, 175, 235)
-pub const glint: Color = :rgb(225, 245, 255)
+pub const glint: Color = :rgb(235, 245, 255)
 pub const smeared_glass: Color = :rgb(135, 165, 175)
 pub const dirty_glass: Color = :rgb(85, 90, 85)
 pub const grime: Color = :rgb(165, 135, 85)
-pub const streak: Color = :rgb(70, 35, 5)
+pub const streak: Color = :rgb(44, 32, 24)
+pub const runoff: Color = :rgb(70, 35, 5)
 pub const rust: Color = :rgb(175, 80, 10)
 pub const drip: Color = :rgb(255, 175, 0)
 pub const poured: Color = :rgb(255, 135, 255)
 pub const deck: Color = :rgb(255, 225, 60)
+pub const backlit_deck: Color = :rgb(205, 165, 20)
 pub const overalls: Color = :rgb(200, 30, 45)
 pub const skin: Color = :rgb(255, 225, 190)
 pub const bucket: Color = :rgb(0, 125, 85)

@@ -28,7 +28,9 @@ pub fn paint(deposits: Deposits, drips: [Drip], columns: Size, rows: Size) -> Ca
   }
 
   ledge = (if is_squeezed { "▄" } else { "█" }).repeat(tower.width)
-  for floor in 1..=tower.floors { canvas.paint(0, floor * pitch - 1, ledge, palette.ledge) }
+  for floor in 1..=tower.floors {
+    canvas.paint(0, floor * pitch - 1, ledge, palette.sunlit_ledge)
+  }
 
   // A drip that's still running is shown on its floor's ledge, where it can't hide a streak.
   for drip in drips {

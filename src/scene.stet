@@ -5,7 +5,7 @@ import ./pane { Pane }
 import ./platform { Mouth, Platform }
 import ./route
 import ./shift { Shift }
-import ./tower { Spot, Tower }
+import ./tower { PaneId, Spot, Tower }
 import ./wall { Drip, Wall }
 import ./wind { Wind }
 
@@ -70,7 +70,7 @@ pub fn paint_pane(edit canvas: Canvas, glass: Pane, column: Int, row: Int) {
 pub fn paint_drip(edit canvas: Canvas, drip: Drip, row: Int) {
   glyph = if drip.is_poured { "◆" } else if drip.load > 1 { "●" } else { "•" }
   ink = if drip.is_poured { palette.poured } else { palette.drip }
-  canvas.paint(drip.spot.column, row, glyph, ink, palette.streak)
+  canvas.paint(drip.spot.column, row, glyph, ink, palette.runoff)
 }
 
 // The puddle spreads from the middle of the pavement, by a column for each two units.
@@ -81,7 +81,7 @@ pub fn paint_puddle(edit canvas: Canvas, dirt: Size, ground: Int) {
     ground,
     "≈".repeat(columns),
     palette.drip,
-    palette.streak,
+    palette.runoff,
   )
 }
 
@@ -129,7 +129,7 @@ fn paint_face(edit canvas: Canvas, shape: Tower, dirt: Wall) {
   }
 }
 
-fn paint_platform(edit canvas: Canvas, shape: Tower, deck: Platform) {
+fn paint_platform(edit canvas: Canvas, shape: Tower, deck: Platform, lit_pane: PaneId?) {
   for column in [0, tower.width - 1] {
     canvas.paint(column, -1, "◙", palette.deck)
     for row in 0..deck.deck_at(column).0 { canvas.paint(column, row, "│", palette.text) }
@@ -139,7 +139,9 @@ fn paint_platform(edit canvas: Canvas, shape: Tower, deck: Platform) {
   for column in 0..tower.width {
     (row, is_low) = deck.deck_at(column)
     if row < tower.height and tower.is_ledge(row) and shape.gaps_below(row).has(column) { continue }
-    canvas.paint(column, row, if is_low { "▄" } else { "▀" }, palette.deck)
+    is_backlit = lit_pane is some(lit) and row < tower.height and Spot { column, row }.pane() == lit
+    ink = if is_backlit { palette.backlit_deck } else { palette.deck }
+    canvas.paint(column, row, if is_low { "▄" } else { "▀" }, ink)
   }
 }
 
@@ -219,7 +221,7 @@ pub fn paint(work: Shift, columns: Size, rows: Size) -> Canvas {
   paint_visitor(edit canvas, work)
   paint_puddle(edit canvas, work.wall.deposits.street, tower.height)
   paint_wind(edit canvas, work.wind(), work.now)
-  paint_platform(edit canvas, work.tower, work.platform)
+  paint_platform(edit canvas, work.tower, work.platform, work.visitor?.pane)
   paint_bucket(edit canvas, work.platform.mouth(), work.wall)
   paint_washer(edit canvas, work)
   for drip in work.wall.drips { paint_drip(edit canvas, drip, drip.spot.row) }
