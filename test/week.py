@@ -3,6 +3,7 @@
 import os
 import pathlib
 import pty
+import re
 import signal
 import subprocess
 import termios
@@ -77,3 +78,21 @@ assert games[2].leave("") == (-signal.SIGTERM, not_saved)
 os.mkdir("later")
 assert games[3].leave("q") == (0, "")
 assert pathlib.Path("later/w.json").read_text() == '{"best_scores":[0]}'
+
+# A record that's a link out of its folder is refused in one line, but the folder may be a link.
+folder = home / ".local/share/drips"
+link, real = folder / "week.json", pathlib.Path("synced/week.json").resolve()
+real.parent.mkdir()
+real.write_text('{"best_scores":[45]}')
+link.unlink()
+link.symlink_to(real)
+game = start(["--week"], stderr=subprocess.PIPE, text=True)
+[line] = game.communicate()[1].splitlines()
+assert game.returncode == 1 and str(link) in line and "link" in line and "--save" in line
+assert link.readlink() == real and real.read_text() == '{"best_scores":[45]}'
+by_real_name = Game("--save", real)
+link.unlink()
+folder.rmdir()
+folder.symlink_to(real.parent)
+for game in [by_real_name, Game()]:
+    assert re.search(rb"Monday.* 45 +passed", game.drawn) and game.leave("q") == (0, "")
