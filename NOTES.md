@@ -1,7 +1,9 @@
 # Notes
 
 ## Open questions
-None.
+- Is it all right that two rare kinds of linked record miss the rule for links? The game may not look outside the record's folder, and the runtime prints its paragraph for programmers whenever it's asked to follow a link out. So the game goes by the names in the folder.
+  - A link that leaves the folder and comes back by another link works only if the name that it ends in is also in the folder. Otherwise it's refused as if it led out, and `--save` with the real file works.
+  - A link that does lead out, to a name that something else in the folder also has, gets the paragraph before its one line.
 
 ## Rules that must always hold
 1. Dirt is never made or lost, not even by filling or pouring the bucket. Every unit is on the glass, in the bucket or on the street.
@@ -42,11 +44,13 @@ None.
 - A streak that was wiped off isn't in the final picture.
 - Esc pauses however soon another key follows. In the pause, Space, B and the winches' keys do nothing, and only P or Esc goes on.
 - Alt and a letter count as Esc and then that letter, since a terminal sends the same bytes. Likewise Esc, then `[` or a capital O, then a third key, each within 50 ms, are read as one special key such as an arrow.
-- The clock stops during the briefing, in a pause, and while the terminal is too small. On a machine that can't keep up, the clock slows with the game.
+- The clock stops during the briefing, in a pause, and while the terminal is too small. On a machine that can't keep up, the clock slows with the game. It runs on while the terminal is frozen, as in a stalled SSH session.
 - Each day is always the same tower. A scripted player can pass all five at four keys a second, and without pouring fails Thursday and Friday.
 - A day's best score is saved as soon as a shift reaches nine, also by skipping or finishing early. A shift that's quit or restarted records nothing, and a single tower reads and writes no record.
+- A day that's started by mistake is left by quitting, which records nothing.
 - A day's first score is a new best, even 0. A tie isn't, and nor is a score that another open game has already beaten. A game learns of the other's scores when it saves.
 - No record means a fresh week. One that can't be read or is damaged is named and left alone, and the game exits with 1. An empty file is damaged, and so is a score that no game could have saved.
+- A record in the usual folder that's a symbolic link out of it is left alone, even if `--save` names the link. At the start, the game prints one line that says to give the real file to `--save`, and exits with 1. During a game, the save fails.
 - While the latest save has failed, the result and the board say "Not saved", and why. The score still counts, and goes into the next save that works.
 - Leaving then, by Q, Ctrl-C or a signal such as SIGTERM, tries the save once more. If that fails too, one line on standard error names the record and gives the reason, and Q exits with 1. Ctrl-C and signals keep their own exits. With no failed save outstanding, leaving writes nothing.
 - The record's folder under the home folder is made at the first save, but a folder that `--save` names isn't. With no HOME and no `--save`, a week doesn't start, and the game exits with 1.

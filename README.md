@@ -39,6 +39,8 @@ In a week the bucket fills, and then it reads `FULL!` and catches nothing. B pou
 
 Each day's best score is saved as soon as the shift ends, in `~/.local/share/drips/week.json`, or in FILE with `--week --save FILE`. Delete that file for a fresh week. If it's damaged or can't be read, the game names it and exits with 1.
 
+The usual record can't be a symbolic link that leads out of its folder: the game says so and exits with 1. To keep it somewhere else, such as a synced folder, give the real file to `--save`, or make the whole `drips` folder the link.
+
 If a save fails, the result and the board say "Not saved" until one works. Leaving tries once more, and if that fails too, the game says so on standard error, and Q exits with 1.
 
 ## What's proved
@@ -67,11 +69,11 @@ These hold for the week.
 - Given the file's scores and the game's, a save makes a record that reads back, with each day's score at least as high as in both. Nothing but a save changes a file.
 
 ## What's only tested
-- All that's drawn, including that the final picture shows every streak, and the score and the finishing time on the screen. The drawing's arithmetic is partly checked at run time.
+- All that's drawn, including that the final picture shows every streak, and the score, the finishing time and the warnings on the screen. So is that no glyph has its background's color, with 16 colors, 256 or true color. The drawing's arithmetic is partly checked at run time.
 - The keys, the pause and the pace of the clock.
 - How the washer and the bucket slide, when gusts blow and windows open, and that a window stops the washer only when it's in his way.
 - Where a new tower's gaps are, and how much grime it has.
 - Each day's terms, and what counts as a new best.
-- Reading and writing the record's file: that a game starts with the saved scores, that a save takes in those that are already there, and that a damaged file is refused and left alone. So it's only tested that a saved score survives a restart, a kill, a power cut or another game's save.
+- Reading and writing the record's file: that a game starts with the saved scores, that a save takes in those that are already there, and that a damaged file, or a link out of the usual folder, is refused and left alone. So it's only tested that a saved score survives a restart, a kill, a power cut or another game's save.
 
 A scripted player, at four keys a second, checks that minding the bucket can score 70 and that ignoring it does worse. He passes all five days, and fails Thursday and Friday if he doesn't pour.

@@ -65,6 +65,9 @@ fn open_week(save: cli.File?) -> Week {
 
   Week.open(file) catch e {
     message: LogLine = match e {
+      io.Error(failure) if failure.reason == :link => {
+        "the record {file.path} is a link out of its folder, so give the real file to --save"
+      }
       io.Error(failure) => "can't read the record {failure}"
       record_file.Damaged(_) => "the record {file.path} is damaged"
     }

@@ -3,6 +3,7 @@ import io
 import json
 import settings
 import tasks
+import ./links
 import ./record { Record }
 
 // How long a save waits for another game's. The screen is frozen meanwhile, and that game may have
@@ -16,9 +17,13 @@ pub data Damaged {}
 
 pub fn RecordFile.at(take path: Path) -> RecordFile { RecordFile { path } }
 
+fn usual_folder() -> Path? {
+  settings.path("HOME/.local/share/drips") catch _ { none }
+}
+
 // Returns none if there's no home folder.
 pub fn RecordFile.in_home() -> RecordFile? {
-  folder = try (settings.path("HOME/.local/share/drips") catch _ { none })
+  folder = try usual_folder()
   RecordFile { path: "{folder}/week.json", folder }
 }
 
@@ -28,8 +33,17 @@ fn parse(contents: [u8]?) -> Record {
   json.decode_saved<Record>(saved) catch _ { fail Damaged {} }
 }
 
+// The limits let no link lead out of the usual folder, even one that --save names. If that can't be
+// looked into, it's left for the read or the save to find.
+fn RecordFile.refuse_link_out(self) {
+  folder = usual_folder() else return
+  is_link_out = links.leads_out(@path, folder) catch _ { false }
+  if is_link_out { fail io.error(@path, :link) }
+}
+
 // A pipe or a device isn't read, since it might never end.
 fn RecordFile.contents(self) -> List<u8> {
+  @refuse_link_out()
   if io.stat(@path) is some(found) and found.kind is not :file | :folder {
     fail io.error(@path, :not_file)
   }
@@ -66,6 +80,7 @@ pub fn RecordFile.save(self, scores: Record) -> Record {
 
   // A signal doesn't cancel a save, or cut its wait short.
   tasks.uncanceled(forever, () => {
+    @refuse_link_out()
     if @folder is some(folder) { io.make_folders(folder) }
     io.update(@path, wait: longest_wait, contents => {
       saved = parse(contents)

@@ -90,9 +90,20 @@ game = start(["--week"], stderr=subprocess.PIPE, text=True)
 [line] = game.communicate()[1].splitlines()
 assert game.returncode == 1 and str(link) in line and "link" in line and "--save" in line
 assert link.readlink() == real and real.read_text() == '{"best_scores":[45]}'
-by_real_name = Game("--save", real)
+os.symlink(real, "shortcut")
+games = [Game("--save", real), Game("--save", "shortcut")]
 link.unlink()
 folder.rmdir()
 folder.symlink_to(real.parent)
-for game in [by_real_name, Game()]:
-    assert re.search(rb"Monday.* 45 +passed", game.drawn) and game.leave("q") == (0, "")
+for game in [*games, Game()]:
+    assert re.search(rb"Monday.* 45\x1b\S+ +passed", game.drawn) and game.leave("q") == (0, "")
+
+# A link that's made during a game fails the save, also in one line.
+game = Game()
+real.unlink()
+real.symlink_to("../mine.json")
+game.press("1 pf", "Not saved")
+game.process.terminate()
+exit_code, errors = game.leave("")
+[line] = errors.splitlines()
+assert exit_code == -signal.SIGTERM and "not saved" in line and "link" in line and real.is_symlink()
