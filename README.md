@@ -39,7 +39,7 @@ In a week the bucket fills, and then it reads `FULL!` and catches nothing. B pou
 
 Each day's best score is saved as soon as the shift ends, in `~/.local/share/drips/week.json`, or in FILE with `--week --save FILE`. Delete that file for a fresh week. If it's damaged or can't be read, the game names it and exits with 1.
 
-The usual record can't be a symbolic link that leads out of its folder: the game says so and exits with 1. To keep it somewhere else, such as a synced folder, give the real file to `--save`, or make the whole `drips` folder the link.
+The usual record can't be a symbolic link that leads out of its folder: the game says so and exits with 1. To keep it somewhere else, such as a synced folder, give the real file to `--save`, or make the whole `drips` folder the link. The game can't look outside that folder, so it misjudges two rare kinds of link. One that leaves and comes back by a second link is refused, unless it ends in a name that the folder has. One that leads out to a name that the folder also has gets a long message before the usual line.
 
 If a save fails, the result and the board say "Not saved" until one works. Leaving tries once more, and if that fails too, the game says so on standard error, and Q exits with 1.
 

@@ -37,7 +37,7 @@ for case in range(400):
         return link
 
     # Each step is a link to the file so far, or to the folder that it's in. The game can't see a
-    # link that's outside, so it only finds its way back to a file that exists (NOTES.md).
+    # link that's outside, so it only finds its way back to a file that exists (README.md).
     target = real
     places = inside + outside if real.exists() or real.parent in outside else inside
     for step in range(rng.randrange(3)):
