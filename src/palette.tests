@@ -3,16 +3,16 @@ import random
 import extra/tui { Color, Frame, Run, Style }
 import server/scenarios
 import ./canvas { Canvas }
+import ./launched { at_home, frame_of, launch, press, shows }
 import ./picture
 import ./platform { Direction, Winches }
-import ./saving { at_home, frame_of, open_game, press, shows }
 import ./scene
 import ./scripted
 import ./shift { Shift }
 
 test "on an xterm, the final picture's streaks, glint and ledges show" with scenarios {
   at_home(() => {
-    game = open_game("TERM=xterm --tower 7")
+    game = launch("TERM=xterm --tower 7")
     game.resize(72, 22)
     press(game, "   ", "Clean panes 1 of 70")
     press(game, "pf", "Score 1 of 70")

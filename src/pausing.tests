@@ -1,10 +1,10 @@
 // These tests type into a whole game, since it's main that decides how bytes are read as keys.
 import tasks
 import server/scenarios { HostProcess }
-import ./saving { at_home, open_game, press, shows }
+import ./launched { at_home, launch, press, shows }
 
 fn game_at_work() -> HostProcess {
-  game = open_game("--tower 7")
+  game = launch("--tower 7")
   press(game, " ", "240 s left")
   game
 }

@@ -1,52 +1,20 @@
-// These tests run whole copies of the game, which share a simulated disk.
+// These tests check what whole copies of the game save, and what they say when they can't.
 import tasks
-import extra/tui
-import server/scenarios {
-  HostProcess, becomes_true, main_host, read_file, remove_file, run_command, start_command,
-  write_file,
-}
-import ./main
+import server/scenarios { HostProcess, main_host, read_file, remove_file, run_command, write_file }
+import ./launched { at_home, last_words, launch, press, record_at_home, shows }
 import ./scripted
 import ./shift { Shift }
 import ./view
-
-const record_at_home = "/home/ada/.local/share/drips/week.json"
-
-pub fn at_home(scene: fn()) {
-  scenarios.run(main.main, autostart: false, settings: ["HOME=/home/ada"], scene)
-}
-
-pub fn frame_of(game: HostProcess) -> tui.Frame {
-  var pane = tui.Pane.new(80, 24, 0)
-  _ = pane.push(game.terminal_output().bytes)
-  pane.frame(0)
-}
-
-pub fn shows(game: HostProcess, words: Str) -> Bool {
-  frame_of(game).text().words().list().join(" ").contains(words)
-}
-
-// Types the keys, and waits for the screen to show these words.
-pub fn press(game: HostProcess, keys: Str, words: Str) {
-  game.type_text(keys)
-  expect becomes_true(5s, () => shows(game, words))
-}
-
-pub fn open_game(arguments: Str) -> HostProcess {
-  game = start_command(arguments, has_terminal: true)
-  press(game, "", "Q quit")
-  game
-}
 
 test "the record is kept under the home folder, or where --save says" with scenarios {
   (arguments, used, unused) =
     each(("--week", record_at_home, "mine"), ("--week --save mine", "mine", record_at_home))
   at_home(() => {
-    game = open_game(arguments)
+    game = launch(arguments)
     game.type_text("1 pfq")
     expect game.wait_for_exit(5s) == 0
     expect read_file(used) == `{"best_scores":[0]}` and read_file(unused) is none
-    expect shows(open_game(arguments), "Monday 1 60 40 0 open")
+    expect shows(launch(arguments), "Monday 1 60 40 0 open")
   })
 }
 
@@ -63,7 +31,7 @@ test "a damaged record is named and left alone, and the game exits with 1" with 
 test "a single tower neither reads nor writes the record" with scenarios {
   at_home(() => {
     write_file(record_at_home, "hello")
-    game = open_game("--tower 7")
+    game = launch("--tower 7")
     press(game, " pf", "Score 0 of 70")
     expect not shows(game, "saved") and read_file(record_at_home) == "hello"
   })
@@ -71,11 +39,11 @@ test "a single tower neither reads nor writes the record" with scenarios {
 
 test "of two games that are open on one record, the better score is kept" with scenarios {
   at_home(() => {
-    (first, second) = (open_game("--week"), open_game("--week"))
+    (first, second) = (launch("--week"), launch("--week"))
     press(first, "1   ", "Clean panes 1 of 70")
     press(first, "pf", "A new best!")
     press(second, "1 pf", "Not a new best.")
-    expect shows(open_game("--week"), "Monday 1 60 40 1 open")
+    expect shows(launch("--week"), "Monday 1 60 40 1 open")
   })
 }
 
@@ -83,7 +51,7 @@ test "a game that's killed while saving leaves the old scores or the new" with s
   (before, after) = (`{"best_scores":[55]}`, `{"best_scores":[55,0]}`)
   at_home(() => {
     write_file("week.json", before)
-    game = open_game("--week --save week.json")
+    game = launch("--week --save week.json")
     press(game, "2 p", "Paused")
     simulate(() => {
       game.type_text("fq")
@@ -93,7 +61,7 @@ test "a game that's killed while saving leaves the old scores or the new" with s
     expect read_file("week.json") == before or read_file("week.json") == after
 
     // Whatever it left behind doesn't stop the next game from saving.
-    press(open_game("--week --save week.json"), "2 pf", "50 panes short.")
+    press(launch("--week --save week.json"), "2 pf", "50 panes short.")
     expect read_file("week.json") == after
   })
 }
@@ -101,7 +69,7 @@ test "a game that's killed while saving leaves the old scores or the new" with s
 test "a game that's killed at an early finish has saved its 70, and not the time" with scenarios {
   set_time_limit(120s)
   at_home(() => {
-    game = open_game("--week")
+    game = launch("--week")
     game.type_text("1 ")
 
     // He chooses his keys on a copy of the shift, and types each between two of the game's ticks.
@@ -118,16 +86,9 @@ test "a game that's killed at an early finish has saved its 70, and not the time
     expect shows(game, "Finished at 8:21 am") and shows(game, "A new best!")
     game.signal(:kill)
     expect read_file(record_at_home) == `{"best_scores":[70]}`
-    next = open_game("--week")
+    next = launch("--week")
     expect shows(next, "Monday 1 60 40 70 passed") and shows(next, "Tuesday 2 50 50 - open")
   })
-}
-
-// What the game printed once it had put the terminal back.
-fn last_words(game: HostProcess) -> Text {
-  output = game.terminal_output()
-  after = output.cut_text("\x1b[?1049l").1 else panic("the terminal wasn't put back")
-  after.trim()
 }
 
 fn make_folder(path: Str) {
@@ -136,7 +97,7 @@ fn make_folder(path: Str) {
 
 // A game at the board, which couldn't save Monday's 1 because there's no folder "later".
 fn game_with_unsaved_score() -> HostProcess {
-  game = open_game("--week --save later/w.json")
+  game = launch("--week --save later/w.json")
   press(game, "1   ", "Clean panes 1 of 70")
   press(game, "pf", "Score 1 of 70")
   press(game, "n", "Monday 1 60 40 1 open")
@@ -151,7 +112,7 @@ test "the board says that a score isn't saved, and leaving saves it if it can" w
     make_folder("later")
     game.type_text(key)
     expect game.wait_for_exit(5s) == exit_code and last_words(game) == ""
-    expect shows(open_game("--week --save later/w.json"), "Monday 1 60 40 1 open")
+    expect shows(launch("--week --save later/w.json"), "Monday 1 60 40 1 open")
   })
 }
 
@@ -223,7 +184,7 @@ test "however I leave, my best score is saved, or I'm told that it isn't" (
   way: WayOut,
 ) with scenarios {
   at_home(() => {
-    game = open_game("--week")
+    game = launch("--week")
     for at, attempt in tries {
       set_disk_full(attempt.is_disk_full)
       press(game, if at == 0 { "1 " } else { "r " }, "Clean panes 0 of 70")
@@ -254,7 +215,7 @@ test "a signal that comes while a save waits for another game's doesn't hide the
   // The first save is waiting at 100 ms, and the last try at 4 s.
   (keys, delay) = each(("pf", 100ms), ("pfq", 4s))
   at_home(() => {
-    (stuck, game) = (open_game("--week --save w.json"), open_game("--week --save w.json"))
+    (stuck, game) = (launch("--week --save w.json"), launch("--week --save w.json"))
     scenarios.set_disk_fault(:slow(30s))
     stuck.type_text("1 pf")
     _ = tasks.sleep(1s)

@@ -5,6 +5,7 @@ import random
 import system { FakeDisk }
 import ./palette
 import ./record_file { RecordFile }
+import ./screen_text { squeezed }
 import ./scripted
 import ./tower
 import ./week { Week }
@@ -27,9 +28,7 @@ fn Player.frame(edit self) -> tui.Frame {
 fn Player.screen(edit self) -> Text { @frame().text() }
 
 // Whether the screen has these words, however far apart they're spaced.
-fn Player.shows(edit self, words: Str) -> Bool {
-  @screen().words().list().join(" ").contains(words)
-}
+fn Player.shows(edit self, words: Str) -> Bool { squeezed(@screen()).contains(words) }
 
 // Types the keys, and then lets this many ticks go by.
 fn Player.press(edit self, keys: Str, ticks: Int = 0) {
@@ -471,7 +470,7 @@ fn Player.result(edit self) -> Text {
     }
   }
 
-  beside.words().list().join(" ")
+  squeezed(beside)
 }
 
 fn Player.shows_a_finishing_line(edit self) -> Bool { @shows("Finished") or @shows("to spare") }
@@ -551,7 +550,7 @@ test "an early finish leaves room for the keys, whatever the reason that it wasn
       sidebar.show_result(work, 70, outcome, 0)
     })
 
-    words = screen.text().words().list().join(" ")
+    words = squeezed(screen.text())
     expect words.contains("Not saved: {reason.error().reason}. Finished at 5:00 am 240 s to spare")
     expect words.ends_with("Q quit")
   }
