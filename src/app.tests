@@ -1,13 +1,10 @@
 import io
 import system { FakeDisk }
 import ./record { Record, Status }
-import ./record_file { RecordFile }
 import ./scripted
 import ./week { Outcome }
 
 with Fs, Disk, FileInfo, FileControl = FakeDisk.new()
-
-fn open_game() -> App { App.at_board(Week.open(RecordFile.at("week.json"))) }
 
 fn App.record(self) -> Record { @week?.record else panic("it's a week") }
 
@@ -25,7 +22,7 @@ fn App.finish(edit self, today: Day, score: Int) -> Outcome {
 }
 
 test "Monday is passed with 40 and not 39, and a worse, restarted or unfinished try changes nothing" {
-  var game = open_game()
+  var game = open_week()
   expect game.finish(:monday, 39).is_new_best
   game.start_day(:tuesday)
   expect game.stage() == :board
@@ -39,48 +36,44 @@ test "Monday is passed with 40 and not 39, and a worse, restarted or unfinished 
     game.pause()
   }
 
-  expect open_game().statuses() == [Status.passed, :open, :locked, :locked, :locked]
-  expect open_game().record().best(:monday) == 40
+  expect open_week().statuses() == [Status.passed, :open, :locked, :locked, :locked]
+  expect open_week().record().best(:monday) == 40
 }
 
 test "a score is saved in the tick that reaches nine" {
-  var game = open_game()
+  var game = open_week()
   game.start_day(:monday)
   for _ in 1..shift.deadline { game.tick() }
   expect Fs.files.is_empty()
   game.tick()
-  expect open_game().record().best(:monday) == 0
+  expect open_week().record().best(:monday) == 0
   game.tick()
   expect game.week?.outcome == Outcome { is_new_best: true }
 }
 
 test "with two games open, 45 doesn't replace the other's 55, and isn't a new best" {
-  var first = open_game(), second = open_game()
+  var first = open_week(), second = open_week()
   expect first.finish(:monday, 55).is_new_best
   expect not second.finish(:monday, 45).is_new_best
-  expect open_game().record().best(:monday) == 55 and second.record().best(:monday) == 55
+  expect open_week().record().best(:monday) == 55 and second.record().best(:monday) == 55
 }
 
 test "a score that can't be saved still opens the next day, and goes into the next save" {
-  var game = open_game()
+  var game = open_week()
   Fs.free_bytes = 0
   expect game.finish(:monday, 40)
     == Outcome { is_new_best: true, why_not_saved: "the disk is full" }
-  expect open_game().record() == Record.new()
+  expect open_week().record() == Record.new()
   Fs.free_bytes = 1000
   expect game.finish(:tuesday, 1) == Outcome { is_new_best: true }
-  expect open_game().record().best(:monday) == 40 and open_game().record().best(:tuesday) == 1
+  expect open_week().record().best(:monday) == 40 and open_week().record().best(:tuesday) == 1
 }
 
 test "a record that's damaged while the game is open is left alone" {
-  var game = open_game()
+  var game = open_week()
   io.save("week.json", "hello")
   expect game.finish(:monday, 1).why_not_saved == "the record is damaged"
   expect io.read_text("week.json") == "hello"
-}
-
-pub fn working_on(take work: Shift) -> App {
-  App { shift: work, week: Week.open(RecordFile.at("week.json")), has_begun: true }
 }
 
 fn App.wait(edit self, ticks: Int) {
@@ -91,7 +84,7 @@ test "the last wipe ends the shift and saves 70, if the bucket will catch its dr
   var game = working_on(shift.last_pane(grime: 3, gap: 9, now: 4000))
   game.wipe()
   expect game.stage() == :finished and game.finished_at == 4000 and game.shift.score() == 70
-  expect game.shift.wall.deposits.bucket == 3 and open_game().record().best(:monday) == 70
+  expect game.shift.wall.deposits.bucket == 3 and open_week().record().best(:monday) == 70
 
   // It isn't recorded again, which would make it a tie.
   game.wipe()
@@ -107,7 +100,7 @@ test "a wipe that was waiting finishes early too, unless it's made in the tick t
   game.wait(9)
   expect game.stage() == :working and Fs.files.is_empty()
   game.tick()
-  expect game.finished_at == finished_at and open_game().record().best(:monday) == 70
+  expect game.finished_at == finished_at and open_week().record().best(:monday) == 70
 }
 
 test "a shift that's skipped didn't finish early, even if a waiting wipe cleans the last pane" {
@@ -145,10 +138,7 @@ test "a drip that won't reach a pane by nine doesn't keep him at work" {
 }
 
 test "a slop that a gust will cause keeps him at work until he levels the deck" {
-  var work = shift.with_gust(shift.last_pane(grime: 3, gap: 9, now: 4000), starts: 4100)
-  work.wipe()
-  for _ in 0..80 { work.tick() }
-  var game = working_on(work)
+  var game = working_on(shift.before_gust())
   game.crank(:right, :down)
   game.tick()
   expect game.shift.wall.on_glass() == 0 and game.stage() == :working

@@ -231,25 +231,6 @@ fn Shift.fill_bucket(edit self, units: Size) {
   expect @wall.deposits.bucket == units
 }
 
-// A day with no gusts and no visitors.
-fn quiet(today: Day) -> Shift { Shift { ..Shift.for_day(today), gusts: [], visits: [] } }
-
-// A quiet Monday at this tick, whose only dirt is on the washer's pane, at the top left. Each ledge
-// has its gap at column `gap`, and the bucket is at column 9.
-pub fn last_pane(grime: Size, gap: tower.Column, now: Size) -> Shift {
-  amounts = List.filled_by(tower.pane_count, id => if id == 0 { grime } else { Size(0) })
-  Shift {
-    ..quiet(:monday),
-    tower: Tower { gaps: List.filled(tower.floors, [gap]) },
-    wall: Wall.new(amounts, Day.monday.bucket_size),
-    now,
-  }
-}
-
-pub fn with_gust(work: Shift, starts: Size) -> Shift {
-  Shift { ..work, gusts: [Gust { starts, heading: :right }] }
-}
-
 fn Shift.hang_bucket_at(edit self, column: Int) {
   @crank(:right, if column > @platform.mouth().column { :down } else { :up })
   while (@platform.mouth().column - column).abs() > 1 { @tick() }

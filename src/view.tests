@@ -4,11 +4,10 @@ import io
 import random
 import system { FakeDisk }
 import ./palette
-import ./record_file { RecordFile }
 import ./screen_text { squeezed }
 import ./scripted
 import ./tower
-import ./week { Week }
+import ./week
 
 with Fs, Disk, FileInfo, FileControl = FakeDisk.new()
 
@@ -299,8 +298,7 @@ test "skipping to the deadline ends the same way as waiting for it" {
 // A player at the board on the smallest screen, whose record has these best scores.
 fn Player.in_week(best_scores: Str) -> Player {
   io.save("week.json", "\{\"best_scores\":[{best_scores}]}")
-  app = App.at_board(Week.open(RecordFile.at("week.json")))
-  Player { app, session: ui.Session.new((min_columns, min_rows)) }
+  Player { app: app.open_week(), session: ui.Session.new((min_columns, min_rows)) }
 }
 
 // A player at a day's briefing, who has just managed to pass every day.
@@ -526,8 +524,7 @@ test "with 69 panes clean and 30 s left, the clock runs on to nine" {
 }
 
 test "an early finish that can't be saved fits the smallest screen" {
-  app = App.at_board(Week.open(RecordFile.at("nowhere/week.json")))
-  var player = Player { app, session: ui.Session.new((72, 22)) }
+  var player = Player { app: app.open_week("nowhere/week.json"), session: ui.Session.new((72, 22)) }
   player.press("1")
   player.work_shift()
   for words in [
@@ -598,10 +595,7 @@ test "a spotless tower warns of the drip that keeps the shift going" {
 }
 
 test "it warns of a slop that a later gust will cause, until the deck is level" {
-  var work = shift.with_gust(shift.last_pane(grime: 3, gap: 9, now: 4000), starts: 4100)
-  work.wipe()
-  for _ in 0..80 { work.tick() }
-  var player = Player.working_on(work)
+  var player = Player.working_on(shift.before_gust())
   player.press("k", ticks: 1)
   expect player.app.shift.wall.drips.is_empty() and player.shows(runoff_warning)
   player.press("i", ticks: 1)
