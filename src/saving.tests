@@ -4,7 +4,6 @@ import server/scenarios { HostProcess, main_host, read_file, remove_file, run_co
 import ./launched { at_home, last_words, launch, press, record_at_home, shows }
 import ./scripted
 import ./shift { Shift }
-import ./view
 
 test "the record is kept under the home folder, or where --save says" with scenarios {
   (arguments, used, unused) =
@@ -78,7 +77,7 @@ test "a game that's killed at an early finish has saved its 70, and not the time
     while work.wall.clean_panes() < 70 {
       expect not work.is_over()
       order = scripted.next_order(work)
-      game.type_text(view.key_for(order))
+      game.type_text(scripted.key_for(order))
       scripted.carry_out(edit work, order)
       _ = tasks.sleep(250ms)
     }

@@ -13,6 +13,18 @@ pub data Habits { uses_bucket: Bool = true, pours: Bool = true }
 // What one key does.
 pub type Order = crank(Winches, Direction) | wipe | pour | rest
 
+pub table key_for(order: Order) -> Str {
+  :crank(:left, :up)    => "w"
+  :crank(:left, :down)  => "s"
+  :crank(:right, :up)   => "i"
+  :crank(:right, :down) => "k"
+  :crank(:both, :up)    => "t"
+  :crank(:both, :down)  => "g"
+  :wipe                 => " "
+  :pour                 => "b"
+  :rest                 => ""
+}
+
 // The nearest dirty pane on the highest floor that has one.
 fn next_pane(work: Shift) -> PaneId? {
   var dirty = List<PaneId>()
@@ -81,8 +93,30 @@ pub fn next_order(work: Shift, habits: Habits = Habits {}) -> Order {
   if habits.uses_bucket and chase_drip(work) is some(order) { order } else { wash(work) }
 }
 
+// What takes his orders: a bare shift, or a whole game, which may finish early and save its score.
+pub trait Workplace {
+  crank(edit self, winches: Winches, direction: Direction)
+  wipe(edit self)
+  pour(edit self)
+  tick(edit self)
+}
+
+pub Shift is Workplace {
+  fn crank(edit self, winches: Winches, direction: Direction) { @crank(winches, direction) }
+  fn wipe(edit self) { @wipe() }
+  fn pour(edit self) { @pour() }
+  fn tick(edit self) { @tick() }
+}
+
+pub App is Workplace {
+  fn crank(edit self, winches: Winches, direction: Direction) { @crank(winches, direction) }
+  fn wipe(edit self) { @wipe() }
+  fn pour(edit self) { @pour() }
+  fn tick(edit self) { @tick() }
+}
+
 // Gives this order, and waits until it's time for the next.
-pub fn carry_out(edit work: Shift, order: Order) {
+pub fn carry_out(edit work: any Workplace, order: Order, ticks: Int = ticks_per_key) {
   match order {
     :crank(winches, direction) => work.crank(winches, direction)
     :wipe => work.wipe()
@@ -90,20 +124,10 @@ pub fn carry_out(edit work: Shift, order: Order) {
     :rest => {}
   }
 
-  for _ in 0..ticks_per_key { work.tick() }
+  for _ in 0..ticks { work.tick() }
 }
 
-// Does the same with his next order in a whole game, which may send him home early.
-pub fn take_turn(edit game: App) {
-  match next_order(game.shift) {
-    :crank(winches, direction) => game.crank(winches, direction)
-    :wipe => game.wipe()
-    :pour => game.pour()
-    :rest => {}
-  }
-
-  for _ in 0..ticks_per_key { game.tick() }
-}
+pub fn take_turn(edit game: App) { carry_out(edit game, next_order(game.shift)) }
 
 // Leaves the briefing, and works until skipping to nine would score exactly this.
 pub fn work_up_to(edit game: App, score: Int) {

@@ -1,4 +1,5 @@
 import ./route
+import ./scripted { Order }
 
 fn Shift.run(edit self, ticks: Int) {
   for _ in 0..ticks { @tick() }
@@ -91,23 +92,15 @@ test "a window that opens under a gap sends the runoff to the other one" {
   expect work.wall.pane(7).is_clean() and work.wall.pane(9).dirt() == 1
 }
 
-type Move = crank(Winches, Direction) | wipe | pour | wait(u8)
-
 test "whatever the player does, the three amounts add up to the dirt at dawn" (
   number: u32,
   today: Day?,
-  moves: List<Move>,
+  turns: List<(Order, u8)>,
 ) {
   var work = Shift.at_dawn(number, today)
   at_dawn = work.wall.on_glass()
-  for move in moves {
-    match move {
-      :crank(winches, direction) => work.crank(winches, direction)
-      :wipe => work.wipe()
-      :pour => work.pour()
-      :wait(ticks) => work.run(ticks)
-    }
-
+  for (order, wait) in turns {
+    scripted.carry_out(edit work, order, ticks: if order is :rest { wait } else { 0 })
     expect work.wall.on_glass() + work.wall.deposits.bucket + work.wall.deposits.street == at_dawn
   }
 }

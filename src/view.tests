@@ -308,23 +308,10 @@ fn Player.on(today: Day) -> Player {
   player
 }
 
-pub fn key_for(order: scripted.Order) -> Text {
-  match order {
-    :crank(winches, direction) => {
-      key = winch_keys.first_where(each => (each.1, each.2) == (winches, direction))
-        else panic("it has a key")
-      "{key.0}"
-    }
-    :wipe => " "
-    :pour => "b"
-    :rest => ""
-  }
-}
-
 // Types the scripted player's next key, and waits for the one after.
 fn Player.follow_script(edit self) {
   order = scripted.next_order(@app.shift)
-  if order is not :rest { @press(key_for(order)) }
+  if order is not :rest { @press(scripted.key_for(order)) }
   for _ in 0..scripted.ticks_per_key { @app.tick() }
 }
 
