@@ -4,40 +4,13 @@ import io
 import random
 import system { FakeDisk }
 import ./palette
+import ./player { Player, smallest_screen }
 import ./screen_text { squeezed }
 import ./scripted
 import ./tower
 import ./week
 
 with Fs, Disk, FileInfo, FileControl = FakeDisk.new()
-
-type Player { app: App, session: ui.Session }
-
-// A player who has just left the briefing.
-fn Player.new(size: (Int, Int) = (80, 24)) -> Player {
-  var player = Player { app: App.new(1), session: ui.Session.new(size) }
-  player.press(" ")
-  player
-}
-
-fn Player.frame(edit self) -> tui.Frame {
-  @session.render((edit provider) => with ui.View = edit provider { show(edit @app) })
-}
-
-fn Player.screen(edit self) -> Text { @frame().text() }
-
-// Whether the screen has these words, however far apart they're spaced.
-fn Player.shows(edit self, words: Str) -> Bool { squeezed(@screen()).contains(words) }
-
-// Types the keys, and then lets this many ticks go by.
-fn Player.press(edit self, keys: Str, ticks: Int = 0) {
-  @session.send_keys(keys, uses_alt)
-  _ = @screen()
-  for _ in 0..ticks {
-    @session.advance(tick)
-    _ = @screen()
-  }
-}
 
 test "a tall screen shows the gaps in all ten ledges" {
   var player = Player.new((80, 40))
@@ -121,7 +94,7 @@ test "a screen of any size can be drawn" (columns: u8, rows: u8) {
 }
 
 test "the clock waits for the briefing" {
-  var player = Player { app: App.new(1), session: ui.Session.new((min_columns, min_rows)) }
+  var player = Player.of(App.new(1))
   player.press("s", ticks: 5)
   expect player.shows("Space start") and player.app.shift.now == 0
   player.press("\r", ticks: 5)
@@ -177,7 +150,7 @@ test "someone is seen at a window before it opens" {
 }
 
 test "the final picture has as many streaks as the sidebar counts, even on the smallest screen" {
-  var player = Player.new((min_columns, min_rows))
+  var player = Player.new(smallest_screen)
   player.press("wk")
   for _ in 0..6 { player.press(" ", ticks: 20) }
   player.press("pf")
@@ -206,7 +179,7 @@ test "the bucket shows how much it has caught" {
 // The event loop would hide a panic from the player and lose the tick, but here it fails the test.
 test "a whole shift of random keys can be drawn, and ends in a score" (seed: u32) {
   set_time_limit(120s)
-  var player = Player.new((min_columns, min_rows)), rng = random.new(seed)
+  var player = Player.new(smallest_screen), rng = random.new(seed)
   player.app = App.new(seed)
   player.press(" ")
   while not player.app.shift.is_over() {
@@ -295,26 +268,6 @@ test "skipping to the deadline ends the same way as waiting for it" {
   expect player.app.shift == waited and waited.wall.streaks() > 0
 }
 
-// A player at the board on the smallest screen, whose record has these best scores.
-fn Player.in_week(best_scores: Str) -> Player {
-  io.save("week.json", "\{\"best_scores\":[{best_scores}]}")
-  Player { app: app.open_week(), session: ui.Session.new((min_columns, min_rows)) }
-}
-
-// A player at a day's briefing, who has just managed to pass every day.
-fn Player.on(today: Day) -> Player {
-  var player = Player.in_week("40,50,56,60,63")
-  player.app.start_day(today)
-  player
-}
-
-// Types the scripted player's next key, and waits for the one after.
-fn Player.follow_script(edit self) {
-  order = scripted.next_order(@app.shift)
-  if order is not :rest { @press(scripted.key_for(order)) }
-  for _ in 0..scripted.ticks_per_key { @app.tick() }
-}
-
 test "a day's briefing gives its terms and explains pouring, on the smallest screen" {
   (today, terms) = each(
     (Day.monday, "Score 40 to pass. Each ledge has 1 gap, and the bucket holds 60."),
@@ -329,7 +282,7 @@ test "a day's briefing gives its terms and explains pouring, on the smallest scr
 }
 
 test "a single tower's briefing mentions --week, and its screens don't mention pouring" {
-  var player = Player { app: App.new(7), session: ui.Session.new((min_columns, min_rows)) }
+  var player = Player.of(App.new(7))
   expect player.shows("--week") and player.shows("Space start") and not player.shows("pour")
   player.press(" ")
   expect player.shows("Tower 7") and not player.shows("pour") and not player.shows("Pass mark")
@@ -440,26 +393,6 @@ test "a whole week can be played by its keys, and then the board celebrates with
   expect player.shows("★ The whole week is passed.") and player.shows("Total {total} of 350")
 }
 
-// Leaves the briefing, and follows the script until the result comes up.
-fn Player.work_shift(edit self) {
-  @press(" ")
-  while @app.stage() == :working { scripted.take_turn(edit @app) }
-}
-
-// The words beside the final picture on the smallest screen, with a space between lines.
-fn Player.result(edit self) -> Text {
-  var beside = ""
-  for line in @screen().lines() {
-    for column, glyph in line.char_list() {
-      if column >= min_columns - sidebar.width { beside.push_char(glyph) }
-    }
-  }
-
-  squeezed(beside)
-}
-
-fn Player.shows_a_finishing_line(edit self) -> Bool { @shows("Finished") or @shows("to spare") }
-
 test "a spotless Monday shows when it was finished, and a second 70 is a tie" {
   (saved, best) = each(("", "A new best!"), ("70", "Not a new best."))
   var player = Player.in_week(saved)
@@ -479,7 +412,7 @@ test "a spotless Monday shows when it was finished, and a second 70 is a tie" {
 }
 
 test "a spotless tower 7 shows when it was finished, and the next try doesn't" {
-  var player = Player { app: App.new(7), session: ui.Session.new((min_columns, min_rows)) }
+  var player = Player.of(App.new(7))
   player.work_shift()
   expect player.shows("Score 70 of 70")
   expect player.result()
@@ -511,7 +444,7 @@ test "with 69 panes clean and 30 s left, the clock runs on to nine" {
 }
 
 test "an early finish that can't be saved fits the smallest screen" {
-  var player = Player { app: app.open_week("nowhere/week.json"), session: ui.Session.new((72, 22)) }
+  var player = Player.of(app.open_week("nowhere/week.json"))
   player.press("1")
   player.work_shift()
   for words in [
@@ -555,11 +488,6 @@ test "the fullest board has room to say that a score isn't saved" {
 }
 
 const runoff_warning = "A drip or slop is coming"
-
-// A player who's partway through this shift, on the smallest screen.
-fn Player.working_on(take work: Shift) -> Player {
-  Player { app: app.working_on(work), session: ui.Session.new((min_columns, min_rows)) }
-}
 
 test "a spotless tower warns of the drip that keeps the shift going" {
   var player = Player.working_on(shift.last_pane(grime: 3, gap: 15, now: 4000))
