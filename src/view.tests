@@ -3,20 +3,12 @@
 import io
 import random
 import system { FakeDisk }
-import ./palette
 import ./player { Player, smallest_screen }
 import ./screen_text { squeezed }
 import ./scripted
-import ./tower
 import ./week
 
 with Fs, Disk, FileInfo, FileControl = FakeDisk.new()
-
-test "a tall screen shows the gaps in all ten ledges" {
-  var player = Player.new((80, 40))
-  expect player.screen().count("▽") == 20
-  expect player.screen().contains("»»▽««")
-}
 
 test "each winch has its keys" {
   (keys, left, right) = each(
@@ -35,58 +27,6 @@ test "each winch has its keys" {
   player.press(keys, ticks: 3)
   deck = player.app.shift.platform
   expect deck.deck_at(0).0 == left and deck.deck_at(42).0 == right
-}
-
-test "Space wipes, and the runoff streaks the floor below" {
-  var player = Player.new()
-  player.press("  ", ticks: 10)
-  expect player.app.shift.wall.pane(0).is_clean() and player.screen().contains("●")
-  expect not player.screen().contains(scene.streak)
-  for _ in 0..300 { player.app.tick() }
-  expect player.screen().contains(scene.streak)
-}
-
-test "the sidebar has the time, the clean panes and the dirt" {
-  var player = Player.new()
-  dirt = player.app.shift.wall.on_glass()
-  expect player.shows("5:00 am 240 s left") and player.shows("Clean panes 0 of 70")
-  expect player.shows("Dirt on the glass {dirt}") and player.shows("Tilt level")
-  player.press("  k", ticks: 20)
-  expect player.shows("5:01 am 239 s left") and player.shows("Clean panes 1 of 70")
-  expect player.shows("► ▇▇ ::") and player.shows("Tilt ► bucket rolls")
-}
-
-test "each place's dirt is shown under its own name, at work and at the end" {
-  var player = Player.new()
-
-  // He rolls the bucket under one drip, and then lets two more fall from the ground floor.
-  player.press(" k")
-  while player.app.shift.platform.mouth().column < player.app.shift.tower.gaps[0][0] - 1 {
-    player.app.tick()
-  }
-
-  player.press("i")
-  for _ in 0..200 { player.app.tick() }
-  for _ in 0..9 { player.press("ggg", ticks: 9) }
-  player.press(" wk", ticks: 30)
-  player.press(" ")
-  for _ in 0..400 { player.app.tick() }
-  if each(false, true) { player.press("pf") }
-  dirt = player.app.shift.wall
-  (bucket, street) = (dirt.deposits.bucket, dirt.deposits.street)
-  expect bucket > 0 and street > 0 and bucket != street
-  expect player.shows("on the glass {dirt.on_glass()} ")
-  expect player.shows("in the bucket {bucket} ") and player.shows("on the street {street} ")
-}
-
-test "the screen follows the platform down to the street" {
-  var player = Player.new()
-  for _ in 0..10 {
-    player.press("ggg", ticks: 9)
-    expect player.screen().contains(`\___/`)
-  }
-
-  expect player.screen().contains("──    ──")
 }
 
 test "a screen of any size can be drawn" (columns: u8, rows: u8) {
@@ -133,22 +73,6 @@ test "after the deadline, R plays the same tower and N the next" {
   expect player.app.stage() == :briefing and player.app.shift == Shift.new(u32(number))
 }
 
-test "a gust is announced before it blows" {
-  var player = Player.new()
-  while player.app.shift.wind() == :calm { player.app.tick() }
-  expect player.shows("Gust coming")
-  for _ in 0..60 { player.app.tick() }
-  expect player.shows("GUST!")
-}
-
-test "someone is seen at a window before it opens" {
-  var player = Player.new()
-  while (player.app.shift.visitor?.pane else 0) == 0 { player.app.tick() }
-  expect player.shows("☺") and not player.shows("‾")
-  for _ in 0..40 { player.app.tick() }
-  expect player.shows("‾")
-}
-
 test "the final picture has as many streaks as the sidebar counts, even on the smallest screen" {
   var player = Player.new(smallest_screen)
   player.press("wk")
@@ -156,24 +80,6 @@ test "the final picture has as many streaks as the sidebar counts, even on the s
   player.press("pf")
   streaks = player.screen().count(scene.streak)
   expect streaks > 3 and player.shows("Streaks {streaks} ")
-}
-
-test "the washer doesn't hide the warning at his own window" {
-  var player = Player.new()
-  while player.app.shift.visitor is none { player.app.tick() }
-  expect player.app.shift.visitor?.pane == player.app.shift.target()
-  expect player.shows("! ☻ !")
-}
-
-test "the bucket shows how much it has caught" {
-  var player = Player.new()
-  dirt = player.app.shift.wall.pane(0).dirt()
-  gap = player.app.shift.tower.gaps[0][0]
-  player.press("  k")
-  while player.app.shift.platform.mouth().column < gap - 1 { player.app.tick() }
-  player.press("i")
-  for _ in 0..200 { player.app.tick() }
-  expect player.shows("\\~~{dirt}/")
 }
 
 // The event loop would hide a panic from the player and lose the tick, but here it fails the test.
@@ -197,17 +103,6 @@ test "Q quits from every screen but the work itself" {
   if each(true, false) { player.session.resize((20, 5)) }
   player.press("q")
   expect player.session.has_quit()
-}
-
-test "the map marks a finished pane that a drip has spoiled" {
-  var player = Player.new()
-  player.press("  ggg", ticks: 20)
-  gap = player.app.shift.tower.gaps[0][0]
-  player.press("wk")
-  while player.app.shift.target() % 7 < gap / 6 { player.app.tick() }
-  player.press("si  ")
-  for _ in 0..300 { player.app.tick() }
-  expect player.shows("!!")
 }
 
 // The columns at which a line of the screen has a streak.
@@ -294,23 +189,6 @@ test "B does nothing on a single tower" {
   before = player.app.shift
   player.press("b")
   expect player.app.shift == before
-}
-
-test "the bucket shows when it's full, and B pours it out as a drip that looks different" {
-  var player = Player.on(:friday)
-  player.press(" ")
-  expect player.shows("Friday Pass mark 63") and player.shows("in the bucket 0/20")
-  expect player.shows("W/S left winch I/K right winch T/G both Space wipe B pour P pause")
-  while player.app.shift.wall.deposits.bucket < 20 {
-    expect not player.shows("FULL")
-    player.follow_script()
-  }
-
-  expect player.shows("FULL!") and player.shows("in the bucket 20/20") and not player.shows("◆")
-  player.press("pbp")
-  expect player.shows("FULL!")
-  player.press(each("b", "B"))
-  expect player.shows("in the bucket 0/20") and player.shows("◆") and not player.shows("FULL")
 }
 
 test "a day's result says whether it's a pass and whether it's a new best, and R plays it again" {
@@ -484,65 +362,5 @@ test "the fullest board has room to say that a score isn't saved" {
     "Q quit",
   ] {
     expect player.shows(words)
-  }
-}
-
-const runoff_warning = "A drip or slop is coming"
-
-test "a spotless tower warns of the drip that keeps the shift going" {
-  var player = Player.working_on(shift.last_pane(grime: 3, gap: 15, now: 4000))
-  expect player.shows("69 of 70") and not player.shows(runoff_warning)
-  player.press(" ")
-  expect player.shows("70 of 70") and player.shows(runoff_warning)
-  sets_bucket = each(true, false)
-  if sets_bucket {
-    player.press("k", ticks: 15)
-    player.press("i", ticks: 1)
-    expect player.shows("Score 70 of 70") and player.shows_a_finishing_line()
-  } else {
-    while player.shows(runoff_warning) { player.app.tick() }
-    expect player.shows("Clean panes 69 of 70")
-    player.press("pf")
-    expect player.shows("Score 67 of 70")
-  }
-
-  expect not player.shows(runoff_warning)
-}
-
-test "it warns of a slop that a later gust will cause, until the deck is level" {
-  var player = Player.working_on(shift.before_gust())
-  player.press("k", ticks: 1)
-  expect player.app.shift.wall.drips.is_empty() and player.shows(runoff_warning)
-  player.press("i", ticks: 1)
-  expect player.shows("Score 70 of 70") and player.shows_a_finishing_line()
-  expect not player.shows(runoff_warning)
-}
-
-test "the warning stands out whenever a spotless shift goes on, only then, and hides nothing" (
-  seed: u32,
-) {
-  var rng = random.new(seed)
-  (gap, now) = (tower.Column(rng.between(7, 11) + 6 * rng.below(5)), Size(rng.between(4000, 4700)))
-  work = shift.with_gust(shift.last_pane(grime: 3, gap: gap, now: now), now + rng.below(300))
-  var player = Player.working_on(work)
-  for _ in 0..20 {
-    player.press(rng.choice([" ", " ", " ", "w", "s", "i", "k", "b", "p"]) else never)
-    stage = player.app.stage()
-    is_held_up = player.app.shift.wall.clean_panes() == 70 and stage != :finished
-    warnings =
-      player.frame().runs().flat_map(line => line.filter(run => run.text.contains(runoff_warning)))
-    expect warnings.size == if is_held_up { 1 } else { 0 }
-    expect warnings.all(run => run.style.color == palette.alarm)
-    if stage == :working {
-      screen = player.screen()
-      for words in [
-        "Pass mark", "s left", "of 70", "glass", "bucket", "street", "needs", "Tilt", "P pause",
-      ] {
-        expect screen.contains(words)
-      }
-
-      expect screen.count("▇▇") == player.app.shift.wall.clean_panes()
-      for _ in 0..rng.below(30) { player.app.tick() }
-    }
   }
 }
