@@ -1,37 +1,9 @@
-// A Session runs the view with no terminal.
-
-import io
+// These tests are about the keys, the briefing and the pause, and about the screen as a whole.
 import random
 import system { FakeDisk }
 import ./player { Player, smallest_screen }
-import ./screen_text { squeezed }
-import ./scripted
-import ./week
 
 with Fs, Disk, FileInfo, FileControl = FakeDisk.new()
-
-test "each winch has its keys" {
-  (keys, left, right) = each(
-    ("w", 1, 2),
-    ("s", 3, 2),
-    ("S", 3, 2),
-    ("i", 2, 1),
-    ("k", 2, 3),
-    ("\x1b[A", 2, 1),
-    ("\x1b[B", 2, 3),
-    ("t", 1, 1),
-    ("g", 3, 3),
-  )
-
-  var player = Player.new()
-  player.press(keys, ticks: 3)
-  deck = player.app.shift.platform
-  expect deck.deck_at(0).0 == left and deck.deck_at(42).0 == right
-}
-
-test "a screen of any size can be drawn" (columns: u8, rows: u8) {
-  _ = Player.new((Int(columns), Int(rows)))
-}
 
 test "the clock waits for the briefing" {
   var player = Player.of(App.new(1))
@@ -39,128 +11,6 @@ test "the clock waits for the briefing" {
   expect player.shows("Space start") and player.app.shift.now == 0
   player.press("\r", ticks: 5)
   expect not player.shows("Space start") and player.app.shift.now == 5
-}
-
-test "nothing moves during a pause" {
-  var player = Player.new()
-  player.press(each("p", "q", "\x1b"))
-  before = player.app.shift
-  player.press("sk", ticks: 5)
-  expect player.shows("Paused") and player.app.shift == before and not player.session.has_quit()
-  player.press("p", ticks: 5)
-  expect player.app.shift.now == 5
-}
-
-test "a terminal that's too small stops the clock until it grows" {
-  var player = Player.new()
-  player.session.resize(each((71, 22), (72, 21)))
-  player.press("", ticks: 5)
-  expect player.shows("at least 72 by 22") and player.app.shift.now == 0
-  player.session.resize((72, 22))
-  player.press("", ticks: 5)
-  expect player.app.shift.now == 5
-}
-
-test "after the deadline, R plays the same tower and N the next" {
-  (key, number) = each(("r", 1), ("n", 2))
-  var player = Player.new()
-  player.press("  ", ticks: 10)
-  player.press("pf")
-  expect player.app.shift.score() == 1 and player.shows("Score 1 of 70")
-  player.press(" wsiktg")
-  expect player.app.stage() == :finished
-  player.press(key)
-  expect player.app.stage() == :briefing and player.app.shift == Shift.new(u32(number))
-}
-
-test "the final picture has as many streaks as the sidebar counts, even on the smallest screen" {
-  var player = Player.new(smallest_screen)
-  player.press("wk")
-  for _ in 0..6 { player.press(" ", ticks: 20) }
-  player.press("pf")
-  streaks = player.screen().count(scene.streak)
-  expect streaks > 3 and player.shows("Streaks {streaks} ")
-}
-
-// The event loop would hide a panic from the player and lose the tick, but here it fails the test.
-test "a whole shift of random keys can be drawn, and ends in a score" (seed: u32) {
-  set_time_limit(120s)
-  var player = Player.new(smallest_screen), rng = random.new(seed)
-  player.app = App.new(seed)
-  player.press(" ")
-  while not player.app.shift.is_over() {
-    key = rng.choice(["w", "s", "i", "k", "t", "g", "g", " ", " "]) else never
-    player.press(key)
-    for _ in 0..rng.below(100) { player.app.tick() }
-  }
-
-  expect player.shows("Score {player.app.shift.wall.clean_panes()} of 70")
-}
-
-test "Q quits from every screen but the work itself" {
-  var player = Player.new()
-  player.press(each("p", "pr", "pf"))
-  if each(true, false) { player.session.resize((20, 5)) }
-  player.press("q")
-  expect player.session.has_quit()
-}
-
-// The columns at which a line of the screen has a streak.
-fn streak_columns(line: Str) -> List<Int> {
-  var columns = List<Int>()
-  for column, glyph in line.char_list() {
-    if glyph == '║' { columns.push(column) }
-  }
-
-  columns
-}
-
-test "on screens small and large, the final picture has each of the wall's streaks in its place" {
-  var player = Player.new(), streaked = 0
-
-  // He wipes once on each floor on his way down, and lets all the drips run.
-  for _ in 0..10 {
-    player.press(" ggg")
-    for _ in 0..10 { player.app.tick() }
-  }
-
-  player.press("pf")
-  for size in [(72, 22), (73, 23), (80, 24), (110, 35), (111, 36), (72, 37), (250, 70)] {
-    player.session.resize(size)
-    var floor = -1, left = 0
-    for line in player.screen().lines() {
-      // The roof shows where the tower's left edge is, and each ledge ends a floor.
-      if floor == -1 and line.find_bytes("▄".repeat(17)) is some(at) {
-        (floor, left) = (0, line[..at].char_count())
-      } else if line.contains("▄".repeat(43)) or line.contains("█".repeat(43)) {
-        floor += 1
-      } else if 0 <= floor < 10 {
-        var expected = List<Int>()
-        for bay in 0..7 {
-          for lane, is_streaked in player.app.shift.wall.pane(floor * 7 + bay).streaks {
-            if is_streaked { expected.push(left + bay * 6 + 1 + lane) }
-          }
-        }
-
-        expect streak_columns(line) == expected
-        streaked += expected.size
-      }
-    }
-
-    expect floor == 10
-  }
-
-  // A picture with no streaks would show nothing.
-  expect streaked >= 9 * 7
-}
-
-test "skipping to the deadline ends the same way as waiting for it" {
-  var player = Player.new()
-  player.press("  ", ticks: 10)
-  var waited = copy player.app.shift
-  while not waited.is_over() { waited.tick() }
-  player.press("pf")
-  expect player.app.shift == waited and waited.wall.streaks() > 0
 }
 
 test "a day's briefing gives its terms and explains pouring, on the smallest screen" {
@@ -183,6 +33,25 @@ test "a single tower's briefing mentions --week, and its screens don't mention p
   expect player.shows("Tower 7") and not player.shows("pour") and not player.shows("Pass mark")
 }
 
+test "each winch has its keys" {
+  (keys, left, right) = each(
+    ("w", 1, 2),
+    ("s", 3, 2),
+    ("S", 3, 2),
+    ("i", 2, 1),
+    ("k", 2, 3),
+    ("\x1b[A", 2, 1),
+    ("\x1b[B", 2, 3),
+    ("t", 1, 1),
+    ("g", 3, 3),
+  )
+
+  var player = Player.new()
+  player.press(keys, ticks: 3)
+  deck = player.app.shift.platform
+  expect deck.deck_at(0).0 == left and deck.deck_at(42).0 == right
+}
+
 test "B does nothing on a single tower" {
   var player = Player.new()
   while player.app.shift.wall.deposits.bucket == 0 { player.follow_script() }
@@ -191,176 +60,58 @@ test "B does nothing on a single tower" {
   expect player.app.shift == before
 }
 
-test "a day's result says whether it's a pass and whether it's a new best, and R plays it again" {
-  (score, pass, best) = each(
-    (39, "1 pane short.", "Not a new best."),
-    (40, "Passed!", "Not a new best."),
-    (41, "Passed!", "A new best!"),
-  )
+test "nothing moves during a pause" {
+  var player = Player.new()
+  player.press(each("p", "q", "\x1b"))
+  before = player.app.shift
+  player.press("sk", ticks: 5)
+  expect player.shows("Paused") and player.app.shift == before and not player.session.has_quit()
+  player.press("p", ticks: 5)
+  expect player.app.shift.now == 5
+}
 
-  var player = Player.on(:monday)
-  scripted.work_up_to(edit player.app, score)
+test "skipping to the deadline ends the same way as waiting for it" {
+  var player = Player.new()
+  player.press("  ", ticks: 10)
+  var waited = copy player.app.shift
+  while not waited.is_over() { waited.tick() }
   player.press("pf")
-  expect player.shows("Score {score} of 70") and player.shows(pass) and player.shows(best)
-  expect not player.shows("Not saved")
-  player.press("r")
-  expect player.app.stage() == :briefing and player.app.shift == Shift.for_day(:monday)
+  expect player.app.shift == waited and waited.wall.streaks() > 0
 }
 
-test "a save that fails is reported beside the result, with room left for the keys" {
-  var player = Player.on(:wednesday)
-  io.save("week.json", "hello")
-  player.press(" pf")
-  expect player.shows("56 panes short.") and player.shows("Not saved: the record")
-  expect player.shows("N back to the board") and player.shows("Q quit")
-  io.remove("week.json")
-  player.press("r pf")
-  expect player.shows("56 panes short.") and not player.shows("Not saved")
-}
-
-test "a fresh week has Monday open, and skipping it scores 0 and opens nothing" {
-  var player = Player.in_week("")
-  for line in [
-    "1 Monday 1 60 40 - open",
-    "2 Tuesday 2 50 50 - locked",
-    "3 Wednesday 2 40 56 - locked",
-    "4 Thursday 3 30 60 - locked",
-    "5 Friday 3 20 63 - locked",
-  ] {
-    expect player.shows(line)
-  }
-
-  player.press("2")
-  expect player.app.stage() == :board
-  player.press("1 pf")
-  expect player.shows("Score 0 of 70")
-    and player.shows("40 panes short.")
-    and player.shows("A new best!")
-  player.press("n")
-  expect player.shows("Monday 1 60 40 0 open") and player.shows("Tuesday 2 50 50 - locked")
-}
-
-test "each digit starts its day unless that's locked, and no other key does" {
-  var player = Player.in_week("70,50,55")
-  (key, today) =
-    each(("1", some(Day.monday)), ("2", Day.tuesday), ("3", Day.wednesday), ("4506 rnpf\r", none))
-  player.press(key)
-  expect player.app.stage() == if today is none { :board } else { :briefing }
-  expect today is none or player.app.shift.day == today
-}
-
-test "Q quits from the board" {
-  var player = Player.in_week("")
+test "Q quits from every screen but the work itself" {
+  var player = Player.new()
+  player.press(each("p", "pr", "pf"))
+  if each(true, false) { player.session.resize((20, 5)) }
   player.press("q")
   expect player.session.has_quit()
 }
 
-test "a whole week can be played by its keys, and then the board celebrates with the total" {
+test "a terminal that's too small stops the clock until it grows" {
+  var player = Player.new()
+  player.session.resize(each((71, 22), (72, 21)))
+  player.press("", ticks: 5)
+  expect player.shows("at least 72 by 22") and player.app.shift.now == 0
+  player.session.resize((72, 22))
+  player.press("", ticks: 5)
+  expect player.app.shift.now == 5
+}
+
+test "a screen of any size can be drawn" (columns: u8, rows: u8) {
+  _ = Player.new((Int(columns), Int(rows)))
+}
+
+// The event loop would hide a panic from the player and lose the tick, but here it fails the test.
+test "a whole shift of random keys can be drawn, and ends in a score" (seed: u32) {
   set_time_limit(120s)
-  var player = Player.in_week(""), total = 0
-  for key in ["1", "2", "3", "4", "5"] {
-    expect not player.shows("★") and not player.shows("of 350")
-    player.press("{key} ")
-    while not player.app.shift.is_over() { player.follow_script() }
-    expect player.shows("Passed!")
-    total += player.app.shift.wall.clean_panes()
-    player.press("n")
+  var player = Player.new(smallest_screen), rng = random.new(seed)
+  player.app = App.new(seed)
+  player.press(" ")
+  while not player.app.shift.is_over() {
+    key = rng.choice(["w", "s", "i", "k", "t", "g", "g", " ", " "]) else never
+    player.press(key)
+    for _ in 0..rng.below(100) { player.app.tick() }
   }
 
-  expect player.screen().count(" passed │") == 5
-  expect player.shows("★ The whole week is passed.") and player.shows("Total {total} of 350")
-}
-
-test "a spotless Monday shows when it was finished, and a second 70 is a tie" {
-  (saved, best) = each(("", "A new best!"), ("70", "Not a new best."))
-  var player = Player.in_week(saved)
-  player.press("1")
-  player.work_shift()
-  expect player.shows("Score 70 of 70") and not player.shows(scene.streak)
-  expect player.result().contains("Passed! {best} Finished at 8:21 am 39 s to spare Streaks 0 ")
-  amounts = player.result().cut_text("Dirt on").1 else panic("the dirt is shown")
-  expect amounts.words().filter_map(word => word.cut('/').0.to_int()).sum() == 215
-  before = player.screen()
-  player.press(" bwsiktg\x1b[A\x1b[B", ticks: 2)
-  expect player.screen() == before
-  player.press("n")
-  expect player.shows("Monday 1 60 40 70 passed")
-  player.press("2 pf")
-  expect player.shows("Score 0 of 70") and not player.shows_a_finishing_line()
-}
-
-test "a spotless tower 7 shows when it was finished, and the next try doesn't" {
-  var player = Player.of(App.new(7))
-  player.work_shift()
-  expect player.shows("Score 70 of 70")
-  expect player.result()
-    .contains("Spotless! Pigeons are flying into it. Finished at 8:39 am 21 s to spare")
-  (screen, work) = (player.screen(), player.app.shift)
-  player.press(" bwk", ticks: 2)
-  expect player.screen() == screen and player.app.shift == work
-  expect player.app.week is none and Fs.files.is_empty()
-  player.press("r pf")
-  expect player.shows("Score 0 of 70") and not player.shows_a_finishing_line()
-}
-
-test "Friday is never spotless, so it runs to nine" {
-  var player = Player.on(:friday)
-  player.work_shift()
-  expect player.shows("Score 68 of 70") and player.shows("Passed!")
-  expect not player.shows_a_finishing_line()
-}
-
-test "with 69 panes clean and 30 s left, the clock runs on to nine" {
-  var player = Player.on(:monday)
-  scripted.work_up_to(edit player.app, 69)
-  while player.app.shift.now < 4200 { player.app.tick() }
-  expect player.shows("Clean panes 69 of 70") and player.shows("30 s left")
-  for _ in 0..599 { player.app.tick() }
-  expect player.shows("8:59 am 1 s left")
-  player.app.tick()
-  expect player.shows("Score 69 of 70") and not player.shows_a_finishing_line()
-}
-
-test "an early finish that can't be saved fits the smallest screen" {
-  var player = Player.of(app.open_week("nowhere/week.json"))
-  player.press("1")
-  player.work_shift()
-  for words in [
-    "Not saved: no such file or folder. Finished at 8:21 am 39 s to spare",
-    "Dirt on the glass",
-    "in the bucket",
-    "on the street",
-    "R this day again N back to the board Q quit",
-  ] {
-    expect player.result().contains(words)
-  }
-}
-
-test "an early finish leaves room for the keys, whatever the reason that it wasn't saved" {
-  work = Shift.for_day(:wednesday).at_nine()
-  for reason in system.FsError.all {
-    outcome = week.Outcome { is_new_best: true, why_not_saved: "{reason.error().reason}" }
-    var session = ui.Session.new((sidebar.width, 22))
-    screen = session.render((edit provider) => with ui.View = edit provider {
-      sidebar.show_result(work, 70, outcome, 0)
-    })
-
-    words = squeezed(screen.text())
-    expect words.contains("Not saved: {reason.error().reason}. Finished at 5:00 am 240 s to spare")
-    expect words.ends_with("Q quit")
-  }
-}
-
-test "the fullest board has room to say that a score isn't saved" {
-  var player = Player.on(:monday)
-  io.save("week.json", "hello")
-  player.press(" pfn")
-  for words in [
-    "Monday 1 60 40 40",
-    "Total 269 of 350",
-    "Not saved: the record is damaged.",
-    "Q quit",
-  ] {
-    expect player.shows(words)
-  }
+  expect player.shows("Score {player.app.shift.wall.clean_panes()} of 70")
 }
