@@ -38,6 +38,21 @@ test "Up and Down work the right winch, and don't pause" with scenarios {
   })
 }
 
+test "with Caps Lock on, the pause and the result take their keys" with scenarios {
+  at_home(() => {
+    game = game_at_work()
+    game.resize(72, 22)
+    press(game, "P", "Paused")
+    press(game, "\x1b", "239 s left")
+    expect not shows(game, "Paused")
+    press(game, "Q", "Paused")
+    press(game, "F", "Score 0 of 70")
+    press(game, "R", "Space start")
+    game.type_text("Q")
+    expect game.wait_for_exit(5s) == 0
+  })
+}
+
 const work_keys: List<Text> = [
   " ", "b", "B", "w", "W", "s", "S", "i", "I", "k", "K", "t", "T", "g", "G", "\x1b[A", "\x1b[B",
   "\x1bOA", "\x1bOB",

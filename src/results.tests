@@ -83,6 +83,14 @@ test "after the deadline, R plays the same tower and N the next" {
   expect player.app.stage() == :briefing and player.app.shift == Shift.new(u32(number))
 }
 
+test "the last tower is followed by tower 0" {
+  var player = Player.of(App.new(4294967295))
+  player.press(" pfn")
+  expect player.shows("Space start")
+  player.press(" ")
+  expect player.shows("Tower 0 ")
+}
+
 test "a day's result says whether it's a pass and whether it's a new best, and R plays it again" {
   (score, pass, best) = each(
     (39, "1 pane short.", "Not a new best."),

@@ -73,6 +73,22 @@ test "someone is seen at a window before it opens" {
   expect player.shows("‾")
 }
 
+test "a ledge has no arrows while a window plugs its only gap" {
+  var player = Player.in_week("")
+  player.press("1 t")
+  for (seconds_left, marks) in [(99, "»▽«"), (95, "=X="), (90, "»▽«")] {
+    while player.app.shift.now < (240 - seconds_left) * 20 { player.app.tick() }
+    expect player.shows(" {seconds_left} s left")
+    top_ledge = player.screen().lines()[2 - top]
+    expect top_ledge.contains(marks)
+    for glyph in ["»", "«", "=", "X", "▽"] {
+      expect top_ledge.contains(glyph) == marks.contains(glyph)
+    }
+
+    expect top_ledge.count("▽") + top_ledge.count("X") == 1
+  }
+}
+
 test "the washer doesn't hide the warning at his own window" {
   var player = Player.new()
   while player.app.shift.visitor is none { player.app.tick() }

@@ -1,5 +1,6 @@
 import random
 import system { FakeDisk }
+import ./app { App }
 import ./player { Player }
 
 with Fs, Disk, FileInfo, FileControl = FakeDisk.new()
@@ -12,6 +13,28 @@ test "the sidebar has the time, the clean panes and the dirt" {
   player.press("  k", ticks: 20)
   expect player.shows("5:01 am 239 s left") and player.shows("Clean panes 1 of 70")
   expect player.shows("► ▇▇ ::") and player.shows("Tilt ► bucket rolls")
+}
+
+test "the tilt has an arrow for each row, and says what slides" {
+  (key, arrow) = each(("k", "►"), ("s", "◄"))
+  var player = Player.of(App.new(7))
+  player.press(" ")
+  for (rows, effect) in [(1, "bucket rolls"), (2, "both slide"), (3, "slops!")] {
+    player.press(key, ticks: 3)
+    expect player.shows("Tilt {arrow.repeat(rows)} {effect}")
+  }
+}
+
+test "the wipes that a pane needs count down, and then it scores" {
+  var player = Player.of(App.new(7))
+  for needed in [2, 1, 0] {
+    player.press(" ", ticks: 10)  // The first Space leaves the briefing.
+    expect player.shows("Wipes this pane needs {needed} ")
+  }
+
+  player.press("pf")
+  expect player.shows("Score 1 of 70")
+  expect player.result().contains("They're switching the lights on in there.")
 }
 
 test "each place's dirt is shown under its own name, at work and at the end" {

@@ -79,6 +79,18 @@ os.mkdir("later")
 assert games[3].leave("q") == (0, "")
 assert pathlib.Path("later/w.json").read_text() == '{"best_scores":[0]}'
 
+# That last try keeps the better scores that it finds, and leaves a damaged record alone.
+game = Game("--save", "last/w.json")
+game.press("1 pf", "Not saved")
+os.mkdir("last")
+pathlib.Path("last/w.json").write_text('{"best_scores":[55,3]}')
+assert game.leave("q") == (0, "")
+assert pathlib.Path("last/w.json").read_text() == '{"best_scores":[55,3]}'
+game = Game("--save", "w.json")
+pathlib.Path("w.json").write_text("hello")
+assert game.leave("1 pfq") == (1, "drips: the record w.json was not saved: the record is damaged\n")
+assert pathlib.Path("w.json").read_text() == "hello"
+
 # A record that's a link out of its folder is refused in one line, but the folder may be a link.
 folder = home / ".local/share/drips"
 link, real = folder / "week.json", pathlib.Path("synced/week.json").resolve()
@@ -107,3 +119,11 @@ game.process.terminate()
 exit_code, errors = game.leave("")
 [line] = errors.splitlines()
 assert exit_code == -signal.SIGTERM and "not saved" in line and "link" in line and real.is_symlink()
+
+# A record that's a link to itself can't be read, and is left alone.
+link.unlink()
+link.symlink_to(link.name)
+game = start(["--week"], stderr=subprocess.PIPE, text=True)
+[line] = game.communicate()[1].splitlines()
+assert game.returncode == 1 and "can't read the record" in line and str(link) in line
+assert os.readlink(link) == link.name
