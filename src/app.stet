@@ -7,11 +7,12 @@ import ./week { Week }
 pub type Stage = board | briefing | working | paused | finished
 
 // There's no week when single towers are played. `finished_at` is the tick at which the washer went
-// home early, if he did.
+// home early, if he did, and `is_new_best` is about the score of a day that's over.
 pub type App {
   pub readonly shift: Shift,
   pub readonly week: Week? = none,
   pub readonly finished_at: Size? = none,
+  pub readonly is_new_best: Bool = false,
   is_at_board: Bool = false,
   has_begun: Bool = false,
   is_paused: Bool = false,
@@ -143,7 +144,7 @@ fn App.record_score(edit self) {
   claim @has_recorded_score()
 
   if @shift.score() is some(score) and @shift.day is some(today) and edit @week is some(contract) {
-    contract.finish(today, score)
+    @is_new_best = contract.finish(today, score)
   }
 }
 

@@ -2,7 +2,6 @@ import io
 import system { FakeDisk }
 import ./record { Record, Status }
 import ./scripted
-import ./week { Outcome }
 
 with Fs, Disk, FileInfo, FileControl = FakeDisk.new()
 
@@ -10,13 +9,20 @@ fn App.record(self) -> Record { @week?.record else panic("it's a week") }
 
 fn App.statuses(self) -> List<Status> { Day.all.map(today => @record().status(today)) }
 
+// What a day's result says about its score.
+data Outcome { is_new_best: Bool, why_not_saved: Text? = none }
+
+fn App.outcome(self) -> Outcome {
+  Outcome { is_new_best: @is_new_best, why_not_saved: @week?.why_not_saved }
+}
+
 // Plays a day to this score, and goes back to the board.
 fn App.finish(edit self, today: Day, score: Int) -> Outcome {
   @start_day(today)
   scripted.work_up_to(edit self, score)
   @knock_off()
   expect @shift.day == today and @shift.score() == score
-  outcome = @week?.outcome else panic("the day is over")
+  outcome = @outcome()
   @move_on()
   outcome
 }
@@ -48,7 +54,7 @@ test "a score is saved in the tick that reaches nine" {
   game.tick()
   expect open_week().record().best(:monday) == 0
   game.tick()
-  expect game.week?.outcome == Outcome { is_new_best: true }
+  expect game.outcome() == Outcome { is_new_best: true }
 }
 
 test "with two games open, 45 doesn't replace the other's 55, and isn't a new best" {
@@ -90,7 +96,7 @@ test "the last wipe ends the shift and saves 70, if the bucket will catch its dr
   game.wipe()
   game.tick()
   game.knock_off()
-  expect game.finished_at == 4000 and game.week?.outcome == Outcome { is_new_best: true }
+  expect game.finished_at == 4000 and game.outcome() == Outcome { is_new_best: true }
 }
 
 test "a wipe that was waiting finishes early too, unless it's made in the tick that reaches nine" {

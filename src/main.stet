@@ -88,7 +88,7 @@ fn main() -> u8 {
     io.report(1, "drips: can't use the terminal: {e}")
   }
 
-  if app.week is some(contract) and contract.why_not_saved() is some(reason) {
+  if app.week is some(contract) and contract.why_not_saved is some(reason) {
     Log.line("drips: the record {contract.file.path} was not saved: {system.unquoted_line(reason)}")
     if exit_code == 0 { return 1 }
   }

@@ -9,7 +9,6 @@ import ./screen_text { squeezed }
 import ./scripted
 import ./shift { Shift }
 import ./sidebar
-import ./week
 
 with Fs, Disk, FileInfo, FileControl = FakeDisk.new()
 
@@ -186,10 +185,9 @@ test "an early finish that can't be saved fits the smallest screen" {
 test "an early finish leaves room for the keys, whatever the reason that it wasn't saved" {
   work = Shift.for_day(:wednesday).at_nine()
   for reason in system.FsError.all {
-    outcome = week.Outcome { is_new_best: true, why_not_saved: "{reason.error().reason}" }
     var session = ui.Session.new((sidebar.width, 22))
     screen = session.render((edit provider) => with ui.View = edit provider {
-      sidebar.show_result(work, 70, outcome, 0)
+      sidebar.show_result(work, 70, true, "{reason.error().reason}", 0)
     })
 
     words = squeezed(screen.text())

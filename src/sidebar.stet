@@ -6,7 +6,6 @@ import ./palette
 import ./pane { Pane }
 import ./shift { Shift }
 import ./tower
-import ./week { Outcome }
 
 pub const width = 26
 
@@ -35,7 +34,13 @@ pub fn show(work: Shift) {
 }
 
 // Takes the place of `show` beside the final picture.
-pub fn show_result(work: Shift, points: Int, outcome: Outcome?, finished_at: Size?) {
+pub fn show_result(
+  work: Shift,
+  points: Int,
+  is_new_best: Bool,
+  why_not_saved: Text?,
+  finished_at: Size?,
+) {
   ui.column(width: :fixed(width), padding: (1, 0), () => {
     heading(work)
     ui.label("9:00 am. Offices open.")
@@ -43,7 +48,8 @@ pub fn show_result(work: Shift, points: Int, outcome: Outcome?, finished_at: Siz
     figure("Score", "{points} of {tower.pane_count}")
     ui.progress_bar(points, tower.pane_count, style: Style { color: palette.glass })
     if work.day is some(today) {
-      day_result(today, points, outcome else panic("a day is recorded as it reaches nine"))
+      day_result(today, points, is_new_best)
+      if why_not_saved is some(reason) { show_not_saved(reason) }
     } else {
       ui.text(verdict(points), style: Style { italic: true })
     }
@@ -77,15 +83,14 @@ fn heading(work: Shift) {
   })
 }
 
-fn day_result(today: Day, points: Int, outcome: Outcome) {
+fn day_result(today: Day, points: Int, is_new_best: Bool) {
   if today.is_passed_by(points) {
     ui.label("Passed!", style: strong)
   } else {
     ui.label("{(today.pass_mark - points).with_noun("pane", "panes")} short.", style: strong)
   }
 
-  ui.label(if outcome.is_new_best { "A new best!" } else { "Not a new best." })
-  if outcome.why_not_saved is some(reason) { show_not_saved(reason) }
+  ui.label(if is_new_best { "A new best!" } else { "Not a new best." })
 }
 
 pub fn show_not_saved(reason: Str, align: ui.Align = :left) {

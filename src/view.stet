@@ -126,7 +126,7 @@ fn week_board(edit app: App) {
   ui.dialog("board", "A week's contract", width: :fixed(min_columns), gap: 1, () => {
     contract = app.week else panic("only a week has a board")
     board.show(contract.record)
-    if contract.why_not_saved() is some(reason) { sidebar.show_not_saved(reason, :center) }
+    if contract.why_not_saved is some(reason) { sidebar.show_not_saved(reason, :center) }
     key_line([("1 to 5", "start a day"), ("Q", "quit")])
     for today in Day.all {
       if ui.is_pressed(:char(board.key(today))) { app.start_day(today) }
@@ -196,7 +196,13 @@ fn results(edit app: App) {
       picture.paint(dirt.deposits, dirt.drips, frame.columns, frame.rows).show(edit frame, 0, 0)
     })
 
-    sidebar.show_result(app.shift, points, app.week?.outcome, app.finished_at)
+    sidebar.show_result(
+      app.shift,
+      points,
+      app.is_new_best,
+      app.week?.why_not_saved,
+      app.finished_at,
+    )
   })
 
   if is_typed('r') { app.retry() }
