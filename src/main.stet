@@ -26,33 +26,6 @@ data Options {
 
 Options is cli.Cli { tower as "--tower N", save as "--save FILE" }
 
-// How long the program has to finish after a signal such as SIGTERM. A save that's under way and
-// the last try may both have to wait.
-const time_to_stop = record_file.longest_wait * 2 + 2s
-
-// Takes over the terminal, runs the view until it ends, and then puts the terminal back.
-fn run_on_screen(edit app: App) -> ui.Ending {
-  options = ui.Options { uses_alt: view.uses_alt }
-  (ending, received) = terminal.full_screen(time_to_stop, screen => with ScreenIo = screen.io() {
-    how = ui.run(edit app, options, (edit draft, edit provider) => with ui.View = edit provider {
-      view.show(edit draft)
-    })
-
-    // This comes before the terminal is put back, after which Ctrl-C or a signal would kill it.
-    app.retry_save()
-    how
-  })
-
-  // If a signal stopped the program, it exits by that signal once main has returned.
-  if received is some(signal) { Signals.exit_with_signal(signal) }
-  ending
-}
-
-table exit_code_for(ending: ui.Ending) -> u8 {
-  :quit        => 0
-  :interrupted => 130  // as a shell reports Ctrl-C
-}
-
 data CannotStart { message: LogLine }
 
 fn open_week(save: cli.File?) -> Week {
@@ -76,6 +49,49 @@ fn open_week(save: cli.File?) -> Week {
   }
 }
 
+// How long the program has to finish after a signal such as SIGTERM. A save that's under way and
+// the last try may both have to wait.
+const time_to_stop = record_file.longest_wait * 2 + 2s
+
+table exit_code_for(ending: ui.Ending) -> u8 {
+  :quit        => 0
+  :interrupted => 130  // as a shell reports Ctrl-C
+}
+
+fn run_view(edit app: App, screen: terminal.Screen) -> ui.Ending {
+  options = ui.Options { uses_alt: view.uses_alt }
+  with ScreenIo = screen.io() {
+    ui.run(edit app, options, (edit draft, edit provider) => with ui.View = edit provider {
+      view.show(edit draft)
+    })
+  }
+}
+
+// Runs the game until the player leaves, and returns the exit code. Leaving tries a failed save
+// once more, puts the terminal back, and then says so if the record still isn't saved.
+fn play(edit app: App) -> u8 {
+  exit_code = {
+    (ending, received) = terminal.full_screen(time_to_stop, screen => {
+      how = run_view(edit app, screen)
+
+      // This comes before the terminal is put back, after which Ctrl-C or a signal would kill it.
+      app.retry_save()
+      how
+    })
+
+    // If a signal stopped the program, it exits by that signal once main has returned.
+    if received is some(signal) { Signals.exit_with_signal(signal) }
+    exit_code_for(ending)
+  } catch e {
+    io.report(1, "drips: can't use the terminal: {e}")
+  }
+
+  contract = app.week else return exit_code
+  reason = contract.why_not_saved else return exit_code
+  Log.line("drips: the record {contract.file.path} was not saved: {system.unquoted_line(reason)}")
+  if exit_code == 0 { 1 } else { exit_code }
+}
+
 fn main() -> u8 {
   options = cli.read<Options>("drips") catch e { return cli.report(e) }
   var app = if options.week {
@@ -84,14 +100,5 @@ fn main() -> u8 {
     App.new(options.tower else u32(Random.below(10_000)))
   }
 
-  exit_code = exit_code_for(run_on_screen(edit app)) catch e {
-    io.report(1, "drips: can't use the terminal: {e}")
-  }
-
-  if app.week is some(contract) and contract.why_not_saved is some(reason) {
-    Log.line("drips: the record {contract.file.path} was not saved: {system.unquoted_line(reason)}")
-    if exit_code == 0 { return 1 }
-  }
-
-  exit_code
+  play(edit app)
 }
