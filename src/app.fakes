@@ -8,5 +8,5 @@ pub fn open_week(take path: Path = "week.json") -> App {
 
 // A week that's partway through this shift.
 pub fn working_on(take work: Shift) -> App {
-  App { shift: work, week: open_week().week, has_begun: true }
+  App { stage: :working, shift: work, week: open_week().week }
 }

@@ -6,18 +6,17 @@ import ./week { Week }
 
 pub type Stage = board | briefing | working | paused | finished
 
-// There's no week when single towers are played. `finished_at` is the tick at which the washer went
-// home early, if he did, and `is_new_best` is about the score of a day that's over.
+// There's no week when single towers are played. `finished_at` is the tick at which the shift
+// finished early, if it did, and `is_new_best` is about the score of a day that's over.
 pub type App {
+  pub readonly stage: Stage = :briefing,
   pub readonly shift: Shift,
   pub readonly week: Week? = none,
   pub readonly finished_at: Size? = none,
   pub readonly is_new_best: Bool = false,
-  is_at_board: Bool = false,
-  has_begun: Bool = false,
-  is_paused: Bool = false,
 }
   claim (@week is none) == (@shift.day is none)
+  claim if @stage == :finished { @shift.is_over() }
   // The week can't be swapped for one with worse scores.
   claim every method {
     if old @week is some(before) { @week is some(after) and after.record.keeps(before.record) }
@@ -35,20 +34,13 @@ pub fn App.new(number: u32) -> App { App { shift: Shift.new(number) } }
 
 // Monday's tower stands behind the board.
 pub fn App.at_board(take contract: Week) -> App {
-  App { shift: Shift.for_day(:monday), week: contract, is_at_board: true }
-}
-
-pub fn App.stage(self) -> Stage {
-  if @is_at_board { return :board }
-  if @shift.is_over() { return :finished }
-  if not @has_begun { return :briefing }
-  if @is_paused { :paused } else { :working }
+  App { stage: :board, shift: Shift.for_day(:monday), week: contract }
 }
 
 // Goes to this day's briefing, unless it's locked.
 pub fn App.start_day(edit self, today: Day) {
   claim if old @week is some(contract) and contract.record.status(today) != :locked {
-    @shift.day == today and @stage() == :briefing
+    @shift.day == today and @stage == :briefing
   } else {
     identical(self, old self)
   }
@@ -58,21 +50,101 @@ pub fn App.start_day(edit self, today: Day) {
   }
 }
 
-pub fn App.resume(edit self) { (@has_begun, @is_paused) = (true, false) }
+pub fn App.begin_shift(edit self) {
+  if @stage == :briefing { @stage = :working }
+}
 
-pub fn App.pause(edit self) { @is_paused = true }
+pub fn App.pause(edit self) {
+  if @stage == :working { @stage = :paused }
+}
+
+pub fn App.resume(edit self) {
+  if @stage == :paused { @stage = :working }
+}
 
 pub fn App.crank(edit self, winches: Winches, direction: Direction) {
   @shift.crank(winches, direction)
 }
 
-spec fn after_wipe(before: Shift) -> Shift {
+pub fn App.pour(edit self) { @shift.pour() }
+
+pub fn App.wipe(edit self) {
+  claim (old @shift).is_over() or @has_gone_on_from(shift_after_wipe(old @shift))
+  claim (old @shift).is_over() or @has_result_if_over()
+
+  if @shift.is_over() { return }
+  @shift.wipe()
+  @end_if_done()
+}
+
+pub fn App.tick(edit self) {
+  claim (old @shift).is_over() or @has_gone_on_from(shift_after_tick(old @shift))
+  claim (old @shift).is_over() or @has_result_if_over()
+
+  if @shift.is_over() { return }
+  @shift.tick()
+  @end_if_done()
+}
+
+// Lets the rest of the morning go by with no more work.
+pub fn App.skip_to_nine(edit self) {
+  claim @shift.is_over()
+  claim @finished_at == old @finished_at
+  claim (old @shift).is_over() or @has_result_if_over()
+
+  if @shift.is_over() { return }
+  @shift = @shift.at_nine()
+  @close_if_over()
+}
+
+fn App.end_if_done(edit self) {
+  @finish_early_if_spotless()
+  @close_if_over()
+}
+
+// Only panes that are clean at nine score, so the shift goes on while runoff could still spoil one.
+fn App.finish_early_if_spotless(edit self) {
+  if @shift.is_over() or not @shift.wall.is_spotless() { return }
+  ending = @shift.at_nine()
+  if not ending.wall.is_spotless() { return }
+  @finished_at = @shift.now
+  @shift = ending
+}
+
+// Brings up the result, and records a day's score. A second call would make that a tie with itself.
+fn App.close_if_over(edit self) {
+  claim @has_result_if_over()
+
+  score = @shift.score() else return
+  @stage = :finished
+  if @shift.day is some(today) and edit @week is some(contract) {
+    @is_new_best = contract.finish(today, score)
+  }
+}
+
+// Goes back to the briefing for the same day or tower.
+pub fn App.start_again(edit self) {
+  if @shift.day is some(today) { @start_day(today) } else { self = App.new(@shift.number) }
+}
+
+// A day is followed by the board, and a single tower by the next, or the last by the first.
+pub fn App.move_on(edit self) {
+  self = if @week is some(contract) { App.at_board(contract) } else { App.new(@shift.number +% 1) }
+}
+
+pub fn App.retry_save(edit self) {
+  if edit @week is some(contract) { contract.retry_save() }
+}
+
+// The rest of this file is only for the claims above.
+
+spec fn shift_after_wipe(before: Shift) -> Shift {
   var after = copy before
   after.wipe()
   after
 }
 
-spec fn after_tick(before: Shift) -> Shift {
+spec fn shift_after_tick(before: Shift) -> Shift {
   var after = copy before
   after.tick()
   after
@@ -88,75 +160,13 @@ spec fn App.has_gone_on_from(self, work: Shift) -> Bool {
   }
 }
 
-// Whether the record is at least as good as the day's score, if there is one yet.
-spec fn App.has_recorded_score(self) -> Bool {
-  if @shift.score() is some(score) and @shift.day is some(today) {
-    @week is some(contract) and contract.record.best(today) is some(best) and best >= score
-  } else {
-    true
-  }
-}
-
-pub fn App.wipe(edit self) {
-  claim (old @shift).is_over() or @has_gone_on_from(after_wipe(old @shift))
-  claim (old @shift).is_over() or @has_recorded_score()
-
-  if @shift.is_over() { return }
-  @shift.wipe()
-  @go_home_if_done()
-  @record_score()
-}
-
-pub fn App.pour(edit self) { @shift.pour() }
-
-pub fn App.tick(edit self) {
-  claim (old @shift).is_over() or @has_gone_on_from(after_tick(old @shift))
-  claim (old @shift).is_over() or @has_recorded_score()
-
-  if @shift.is_over() { return }
-  @shift.tick()
-  @go_home_if_done()
-  @record_score()
-}
-
-// Only panes that are clean at nine score, so he stays while runoff could still spoil one.
-fn App.go_home_if_done(edit self) {
-  if @shift.is_over() or not @shift.wall.is_spotless() { return }
-  ending = @shift.at_nine()
-  if not ending.wall.is_spotless() { return }
-  @finished_at = @shift.now
-  @shift = ending
-}
-
-// Lets the rest of the morning go by with no more work.
-pub fn App.knock_off(edit self) {
-  claim @shift.is_over()
-  claim @finished_at == old @finished_at
-  claim (old @shift).is_over() or @has_recorded_score()
-
-  if @shift.is_over() { return }
-  @shift = @shift.at_nine()
-  @record_score()
-}
-
-// Records a day that has just reached nine. A second call would make its score a tie with itself.
-fn App.record_score(edit self) {
-  claim @has_recorded_score()
-
-  if @shift.score() is some(score) and @shift.day is some(today) and edit @week is some(contract) {
-    @is_new_best = contract.finish(today, score)
-  }
-}
-
-pub fn App.retry_save(edit self) {
-  if edit @week is some(contract) { contract.retry_save() }
-}
-
-pub fn App.retry(edit self) {
-  if @shift.day is some(today) { @start_day(today) } else { self = App.new(@shift.number) }
-}
-
-// A day is followed by the board, and a single tower by the next, or the last by the first.
-pub fn App.move_on(edit self) {
-  self = if @week is some(contract) { App.at_board(contract) } else { App.new(@shift.number +% 1) }
+// Once there's a score, the result is up, and a day's record is at least as good as that score.
+spec fn App.has_result_if_over(self) -> Bool {
+  score = @shift.score() else return true
+  @stage == :finished
+    and if @shift.day is some(today) {
+      @week is some(contract) and contract.record.best(today) is some(best) and best >= score
+    } else {
+      true
+    }
 }

@@ -20,7 +20,7 @@ fn App.outcome(self) -> Outcome {
 fn App.finish(edit self, today: Day, score: Int) -> Outcome {
   @start_day(today)
   scripted.work_up_to(edit self, score)
-  @knock_off()
+  @skip_to_nine()
   expect @shift.day == today and @shift.score() == score
   outcome = @outcome()
   @move_on()
@@ -31,12 +31,12 @@ test "Monday is passed with 40 and not 39, and a worse, restarted or unfinished 
   var game = open_week()
   expect game.finish(:monday, 39).is_new_best
   game.start_day(:tuesday)
-  expect game.stage() == :board
+  expect game.stage == :board
   expect game.finish(:monday, 40).is_new_best and game.record().status(:tuesday) == :open
   expect not game.finish(:monday, 25).is_new_best
   game.start_day(:monday)
   for _ in 0..2 {
-    game.retry()
+    game.start_again()
     expect game.shift == Shift.for_day(:monday)
     scripted.work_up_to(edit game, 45)
     game.pause()
@@ -89,13 +89,13 @@ fn App.wait(edit self, ticks: Int) {
 test "the last wipe ends the shift and saves 70, if the bucket will catch its drip" {
   var game = working_on(shift.last_pane(grime: 3, gap: 9, now: 4000))
   game.wipe()
-  expect game.stage() == :finished and game.finished_at == 4000 and game.shift.score() == 70
+  expect game.stage == :finished and game.finished_at == 4000 and game.shift.score() == 70
   expect game.shift.wall.deposits.bucket == 3 and open_week().record().best(:monday) == 70
 
   // It isn't recorded again, which would make it a tie.
   game.wipe()
   game.tick()
-  game.knock_off()
+  game.skip_to_nine()
   expect game.finished_at == 4000 and game.outcome() == Outcome { is_new_best: true }
 }
 
@@ -104,7 +104,7 @@ test "a wipe that was waiting finishes early too, unless it's made in the tick t
   var game = working_on(shift.last_pane(grime: 4, gap: 9, now: now))
   for _ in 0..2 { game.wipe() }
   game.wait(9)
-  expect game.stage() == :working and Fs.files.is_empty()
+  expect game.stage == :working and Fs.files.is_empty()
   game.tick()
   expect game.finished_at == finished_at and open_week().record().best(:monday) == 70
 }
@@ -112,7 +112,7 @@ test "a wipe that was waiting finishes early too, unless it's made in the tick t
 test "a shift that's skipped didn't finish early, even if a waiting wipe cleans the last pane" {
   var game = working_on(shift.last_pane(grime: 4, gap: 9, now: 4000))
   for _ in 0..2 { game.wipe() }
-  game.knock_off()
+  game.skip_to_nine()
   expect game.shift.score() == 70 and game.finished_at is none
 }
 
@@ -121,7 +121,7 @@ test "a spotless tower that a drip will spoil runs to nine, and the spoiled pane
   game.wipe()
   expect game.shift.wall.clean_panes() == 70
   game.wait(799)
-  expect game.stage() == :working and Fs.files.is_empty()
+  expect game.stage == :working and Fs.files.is_empty()
   game.tick()
   expect game.shift.score() == 67 and game.finished_at is none
 }
@@ -131,7 +131,7 @@ test "that shift ends as soon as the bucket is set to catch the drip" {
   game.wipe()
   game.crank(:right, :down)
   game.wait(15)
-  expect game.stage() == :working
+  expect game.stage == :working
   game.crank(:right, :up)
   game.tick()
   expect game.finished_at == 4016 and game.shift.score() == 70
@@ -147,13 +147,13 @@ test "a slop that a gust will cause keeps him at work until he levels the deck" 
   var game = working_on(shift.before_gust())
   game.crank(:right, :down)
   game.tick()
-  expect game.shift.wall.on_glass() == 0 and game.stage() == :working
+  expect game.shift.wall.on_glass() == 0 and game.stage == :working
   game.crank(:right, :up)
   game.tick()
   expect game.finished_at == 4082 and game.shift.score() == 70
 }
 
-test "going home early ends just as waiting for nine would" {
+test "finishing early ends just as waiting for nine would" {
   var game = App.new(u32(each(0, 7, 14)))
   while game.shift.wall.clean_panes() < 69 { scripted.take_turn(edit game) }
   var waited = copy game.shift

@@ -17,7 +17,7 @@ test "a fresh week has Monday open, and skipping it scores 0 and opens nothing" 
   }
 
   player.press("2")
-  expect player.app.stage() == :board
+  expect player.app.stage == :board
   player.press("1 pf")
   expect player.shows("Score 0 of 70")
     and player.shows("40 panes short.")
@@ -31,7 +31,7 @@ test "each digit starts its day unless that's locked, and no other key does" {
   (key, today) =
     each(("1", some(Day.monday)), ("2", Day.tuesday), ("3", Day.wednesday), ("4506 rnpf\r", none))
   player.press(key)
-  expect player.app.stage() == if today is none { :board } else { :briefing }
+  expect player.app.stage == if today is none { :board } else { :briefing }
   expect today is none or player.app.shift.day == today
 }
 

@@ -61,7 +61,7 @@ pub fn Player.follow_script(edit self) {
 // Leaves the briefing, and follows the script until the result comes up.
 pub fn Player.work_shift(edit self) {
   @press(" ")
-  while @app.stage() == :working { scripted.take_turn(edit @app) }
+  while @app.stage == :working { scripted.take_turn(edit @app) }
 }
 
 pub fn Player.frame(edit self) -> tui.Frame {

@@ -77,9 +77,9 @@ test "after the deadline, R plays the same tower and N the next" {
   player.press("pf")
   expect player.app.shift.score() == 1 and player.shows("Score 1 of 70")
   player.press(" wsiktg")
-  expect player.app.stage() == :finished
+  expect player.app.stage == :finished
   player.press(key)
-  expect player.app.stage() == :briefing and player.app.shift == Shift.new(u32(number))
+  expect player.app.stage == :briefing and player.app.shift == Shift.new(u32(number))
 }
 
 test "the last tower is followed by tower 0" {
@@ -103,7 +103,7 @@ test "a day's result says whether it's a pass and whether it's a new best, and R
   expect player.shows("Score {score} of 70") and player.shows(pass) and player.shows(best)
   expect not player.shows("Not saved")
   player.press("r")
-  expect player.app.stage() == :briefing and player.app.shift == Shift.for_day(:monday)
+  expect player.app.stage == :briefing and player.app.shift == Shift.for_day(:monday)
 }
 
 test "a spotless Monday shows when it was finished, and a second 70 is a tie" {

@@ -131,7 +131,7 @@ pub fn take_turn(edit game: App) { carry_out(edit game, next_order(game.shift)) 
 
 // Leaves the briefing, and works until skipping to nine would score exactly this.
 pub fn work_up_to(edit game: App, score: Int) {
-  game.resume()
+  game.begin_shift()
   while game.shift.wall.clean_panes() < score or game.shift.at_nine().score() != score {
     expect not game.shift.is_over()
     take_turn(edit game)

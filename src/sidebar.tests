@@ -111,7 +111,7 @@ test "the warning stands out whenever a spotless shift goes on, only then, and h
   var player = Player.working_on(work)
   for _ in 0..20 {
     player.press(rng.choice([" ", " ", " ", "w", "s", "i", "k", "b", "p"]) else never)
-    stage = player.app.stage()
+    stage = player.app.stage
     is_held_up = player.app.shift.wall.clean_panes() == 70 and stage != :finished
     warnings =
       player.frame().runs().flat_map(line => line.filter(run => run.text.contains(runoff_warning)))

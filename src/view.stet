@@ -32,7 +32,7 @@ const winch_keys: List<(Char, Winches, Direction)> = [
 pub fn show(edit app: App) {
   ui.with_size((columns, rows) => {
     if columns < min_columns or rows < min_rows { return ask_for_room() }
-    match app.stage() {
+    match app.stage {
       :board => {
         tower_canvas(app.shift, :fill)
         week_board(edit app)
@@ -161,7 +161,7 @@ fn briefing(edit app: App) {
     }
 
     key_line([("Space", "start"), ("Q", "quit")])
-    if ui.is_pressed(:char(' ')) or ui.is_pressed(:enter) { app.resume() }
+    if ui.is_pressed(:char(' ')) or ui.is_pressed(:enter) { app.begin_shift() }
     if is_typed('q') { ui.quit() }
   })
 }
@@ -182,8 +182,8 @@ fn pause_menu(edit app: App) {
   ui.dialog("pause", "Paused", width: :fixed(58), () => {
     key_line([("P", "go on"), ("F", "skip to nine"), ("R", "start again"), ("Q", "quit")])
     if is_typed('p') or ui.is_pressed(:escape) { app.resume() }
-    if is_typed('f') { app.knock_off() }
-    if is_typed('r') { app.retry() }
+    if is_typed('f') { app.skip_to_nine() }
+    if is_typed('r') { app.start_again() }
     if is_typed('q') { ui.quit() }
   })
 }
@@ -205,7 +205,7 @@ fn results(edit app: App) {
     )
   })
 
-  if is_typed('r') { app.retry() }
+  if is_typed('r') { app.start_again() }
   if is_typed('n') { app.move_on() }
   if is_typed('q') { ui.quit() }
 }
