@@ -6,16 +6,13 @@ import ./palette
 import ./pane { Pane }
 import ./shift { Shift }
 import ./tower
+import ./widgets { figure, key_style, show_not_saved, strong, warning }
 
 pub const width = 26
 
 // A second of play is a minute on the tower's clock.
 const opening_minute = 9 * 60
 const seconds_to_hurry = 30
-
-const strong = Style { bold: true }
-const warning = Style { color: palette.alarm, bold: true }
-pub const key_style = Style { color: palette.drip, bold: true }
 
 pub fn show(work: Shift) {
   ui.column(width: :fixed(width), padding: (1, 0), () => {
@@ -93,10 +90,6 @@ fn day_result(today: Day, points: Int, is_new_best: Bool) {
   ui.label(if is_new_best { "A new best!" } else { "Not a new best." })
 }
 
-pub fn show_not_saved(reason: Str, align: ui.Align = :left) {
-  ui.text("Not saved: {reason}.", style: warning, align: align)
-}
-
 table verdict(points: Int) -> Str {
   0       => "Did you come at all?"
   1..=19  => "They're switching the lights on in there."
@@ -111,13 +104,6 @@ fn dirt(work: Shift) {
   out_of = if work.wall.bucket_size is some(size) { "/{size}" } else { "" }
   figure("     in the bucket", "{work.wall.deposits.bucket}{out_of}")
   figure("     on the street", "{work.wall.deposits.street}")
-}
-
-fn figure(title: Str, value: Str) {
-  ui.row(() => {
-    ui.label(title)
-    ui.label(value, style: strong, align: :right, width: :fill)
-  })
 }
 
 fn seconds_left(now: Size) -> Int { (shift.deadline - now).ceil_div(shift.ticks_per_second) }

@@ -1,6 +1,5 @@
 // What the screen shows, and what each key does.
 import extra/term_ui as ui
-import extra/tui { Run, Style }
 import ./app { App }
 import ./board
 import ./day { Day }
@@ -9,11 +8,9 @@ import ./platform { Direction, Winches }
 import ./scene
 import ./shift { Shift }
 import ./sidebar
+import ./widgets { is_typed, key_line, max_columns, min_columns, min_rows, side_by_side }
 
 const tick = 1s / shift.ticks_per_second
-const min_columns = 72
-const min_rows = picture.min_rows
-const max_columns = 110
 
 // Otherwise Esc and a quick second key would be read as one key with Alt, and wouldn't pause.
 pub const uses_alt = false
@@ -35,7 +32,7 @@ pub fn show(edit app: App) {
     match app.stage {
       :board => {
         tower_canvas(app.shift, :fill)
-        week_board(edit app)
+        board.show(edit app)
       }
       :briefing => {
         tower_canvas(app.shift, :fill)
@@ -78,15 +75,6 @@ fn handle_work(edit app: App) {
   if ui.every("tick", tick) { app.tick() }
 }
 
-// Puts a picture and its sidebar side by side, in the middle of a wide screen.
-fn side_by_side(children: fn()) {
-  ui.row(height: :fill, () => {
-    ui.spacer()
-    ui.row(width: :at_most(max_columns), height: :fill, children)
-    ui.spacer()
-  })
-}
-
 fn tower_canvas(work: Shift, width: ui.Length) {
   ui.canvas(
     width: width,
@@ -110,30 +98,6 @@ fn workplace(work: Shift) {
   if work.day is not none { keys.push(("B", "pour")) }
   keys.push(("P", "pause"))
   key_line(keys)
-}
-
-fn key_line(keys: [(Str, Str)]) {
-  var runs = List<Run>()
-  for (key, action) in keys {
-    runs.push(Run { text: " {key}", style: sidebar.key_style })
-    runs.push(Run { text: " {action} " })
-  }
-
-  ui.styled_text(runs, wraps: false, align: :center)
-}
-
-fn week_board(edit app: App) {
-  ui.dialog("board", "A week's contract", width: :fixed(min_columns), gap: 1, () => {
-    contract = app.week else panic("only a week has a board")
-    board.show(contract.record)
-    if contract.why_not_saved is some(reason) { sidebar.show_not_saved(reason, :center) }
-    key_line([("1 to 5", "start a day"), ("Q", "quit")])
-    for today in Day.all {
-      if ui.is_pressed(:char(board.key(today))) { app.start_day(today) }
-    }
-
-    if is_typed('q') { ui.quit() }
-  })
 }
 
 fn briefing(edit app: App) {
@@ -170,7 +134,7 @@ fn terms(today: Day) {
   gaps = today.gaps.with_noun("gap", "gaps")
   ui.text(
     "Score {today.pass_mark} to pass. Each ledge has {gaps}, and the bucket holds {today.bucket_size}.",
-    style: Style { bold: true },
+    style: widgets.strong,
   )
   ui.text("""
     A full bucket catches nothing. B pours it all out on the ledge, as
@@ -208,9 +172,4 @@ fn results(edit app: App) {
   if is_typed('r') { app.start_again() }
   if is_typed('n') { app.move_on() }
   if is_typed('q') { ui.quit() }
-}
-
-// Caps Lock is next to the left winch's keys, so capitals work too.
-fn is_typed(letter: Char) -> Bool {
-  ui.is_pressed(:char(letter)) or ui.is_pressed(:char(letter.upper_ascii()))
 }
