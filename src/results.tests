@@ -1,14 +1,9 @@
-// These tests look at the screen that follows a shift.
 import io
 import system { FakeDisk }
-import extra/term_ui as ui
-import ./app { App }
 import ./player { Player, smallest_screen }
 import ./scene
 import ./screen_text { squeezed }
 import ./scripted
-import ./shift { Shift }
-import ./sidebar
 
 with Fs, Disk, FileInfo, FileControl = FakeDisk.new()
 
@@ -187,7 +182,7 @@ test "an early finish leaves room for the keys, whatever the reason that it wasn
   for reason in system.FsError.all {
     var session = ui.Session.new((sidebar.width, 22))
     screen = session.render((edit provider) => with ui.View = edit provider {
-      sidebar.show_result(work, 70, true, "{reason.error().reason}", 0)
+      summary(work, 70, true, "{reason.error().reason}", 0)
     })
 
     words = squeezed(screen.text())

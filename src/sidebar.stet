@@ -1,12 +1,11 @@
-// The clock, a map of the whole face, and where the dirt is.
+// The column beside the tower, with the clock, a map of the whole face, and where the dirt is.
 import extra/term_ui as ui
 import extra/tui { Run, Style }
-import ./day { Day }
 import ./palette
 import ./pane { Pane }
 import ./shift { Shift }
 import ./tower
-import ./widgets { figure, key_style, show_not_saved, strong, warning }
+import ./widgets { figure, strong, warning }
 
 pub const width = 26
 
@@ -15,8 +14,7 @@ const opening_minute = 9 * 60
 const seconds_to_hurry = 30
 
 pub fn show(work: Shift) {
-  ui.column(width: :fixed(width), padding: (1, 0), () => {
-    heading(work)
+  panel(work, () => {
     clock(work)
 
     // A spotless tower's shift would be over, if nothing were going to spoil it.
@@ -30,45 +28,11 @@ pub fn show(work: Shift) {
   })
 }
 
-// Takes the place of `show` beside the final picture.
-pub fn show_result(
-  work: Shift,
-  points: Int,
-  is_new_best: Bool,
-  why_not_saved: Text?,
-  finished_at: Size?,
-) {
+// The column itself, under the name of the tower or the day. The result fills it too.
+pub fn panel(work: Shift, children: fn()) {
   ui.column(width: :fixed(width), padding: (1, 0), () => {
     heading(work)
-    ui.label("9:00 am. Offices open.")
-    ui.label("")
-    figure("Score", "{points} of {tower.pane_count}")
-    ui.progress_bar(points, tower.pane_count, style: Style { color: palette.glass })
-    if work.day is some(today) {
-      day_result(today, points, is_new_best)
-      if why_not_saved is some(reason) { show_not_saved(reason) }
-    } else {
-      ui.text(verdict(points), style: Style { italic: true })
-    }
-
-    if finished_at is some(now) {
-      ui.label("Finished at {time_of_day(now)}")
-      ui.label("{seconds_left(now)} s to spare")
-    }
-
-    ui.label("")
-    figure("Streaks", "{work.wall.streaks()}")
-    dirt(work)
-    ui.label("")
-    (again, next) = if work.day is none {
-      ("this tower again", "next tower")
-    } else {
-      ("this day again", "back to the board")
-    }
-
-    for (key, action) in [("R", again), ("N", next), ("Q", "quit")] {
-      ui.styled_text([Run { text: key, style: key_style }, Run { text: " {action}" }])
-    }
+    children()
   })
 }
 
@@ -80,35 +44,16 @@ fn heading(work: Shift) {
   })
 }
 
-fn day_result(today: Day, points: Int, is_new_best: Bool) {
-  if today.is_passed_by(points) {
-    ui.label("Passed!", style: strong)
-  } else {
-    ui.label("{(today.pass_mark - points).with_noun("pane", "panes")} short.", style: strong)
-  }
-
-  ui.label(if is_new_best { "A new best!" } else { "Not a new best." })
-}
-
-table verdict(points: Int) -> Str {
-  0       => "Did you come at all?"
-  1..=19  => "They're switching the lights on in there."
-  20..=39 => "The top floors have no complaints."
-  40..=54 => "It looks fine from across the street."
-  55..=69 => "A fine morning's work."
-  else    => "Spotless! Pigeons are flying into it."
-}
-
-fn dirt(work: Shift) {
+pub fn dirt(work: Shift) {
   figure("Dirt on the glass", "{work.wall.on_glass()}")
   out_of = if work.wall.bucket_size is some(size) { "/{size}" } else { "" }
   figure("     in the bucket", "{work.wall.deposits.bucket}{out_of}")
   figure("     on the street", "{work.wall.deposits.street}")
 }
 
-fn seconds_left(now: Size) -> Int { (shift.deadline - now).ceil_div(shift.ticks_per_second) }
+pub fn seconds_left(now: Size) -> Int { (shift.deadline - now).ceil_div(shift.ticks_per_second) }
 
-fn time_of_day(now: Size) -> Text {
+pub fn time_of_day(now: Size) -> Text {
   minute = opening_minute - seconds_left(now)
   "{minute / 60}:{(minute % 60).zero_pad(2)} am"
 }

@@ -1,10 +1,10 @@
-// What the screen shows, and what each key does.
+// Chooses the screen for each stage, and has the briefing, the work and the pause, with their keys.
 import extra/term_ui as ui
 import ./app { App }
 import ./board
 import ./day { Day }
-import ./picture
 import ./platform { Direction, Winches }
+import ./results
 import ./scene
 import ./shift { Shift }
 import ./sidebar
@@ -46,7 +46,7 @@ pub fn show(edit app: App) {
         workplace(app.shift)
         pause_menu(edit app)
       }
-      :finished => results(edit app)
+      :finished => results.show(edit app)
     }
   })
 }
@@ -150,26 +150,4 @@ fn pause_menu(edit app: App) {
     if is_typed('r') { app.start_again() }
     if is_typed('q') { ui.quit() }
   })
-}
-
-fn results(edit app: App) {
-  points = app.shift.score() else panic("the shift is over")
-  side_by_side(() => {
-    ui.canvas(width: :at_most(max_columns), (edit frame) => {
-      dirt = app.shift.wall
-      picture.paint(dirt.deposits, dirt.drips, frame.columns, frame.rows).show(edit frame, 0, 0)
-    })
-
-    sidebar.show_result(
-      app.shift,
-      points,
-      app.is_new_best,
-      app.week?.why_not_saved,
-      app.finished_at,
-    )
-  })
-
-  if is_typed('r') { app.start_again() }
-  if is_typed('n') { app.move_on() }
-  if is_typed('q') { ui.quit() }
 }
