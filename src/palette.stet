@@ -5,7 +5,7 @@ import extra/tui { Color }
 
 pub const upright: Color = :rgb(36, 38, 46)
 pub const ledge: Color = :rgb(128, 128, 138)
-pub const sunlit_ledge: Color = :rgb(180, 180, 188)
+pub const pale_ledge: Color = :rgb(180, 180, 188)  // With 16 colors, `ledge` is `dirty_glass`.
 pub const ledge_mark: Color = :rgb(44, 44, 48)
 pub const glass: Color = :rgb(95, 175, 235)
 pub const glint: Color = :rgb(235, 245, 255)
@@ -18,7 +18,7 @@ pub const rust: Color = :rgb(175, 80, 10)
 pub const drip: Color = :rgb(255, 175, 0)
 pub const poured: Color = :rgb(255, 135, 255)
 pub const deck: Color = :rgb(255, 225, 60)
-pub const backlit_deck: Color = :rgb(205, 165, 20)
+pub const backlit_deck: Color = :rgb(205, 165, 20)  // With 16 colors, `deck` is `office_light`.
 pub const overalls: Color = :rgb(200, 30, 45)
 pub const skin: Color = :rgb(255, 225, 190)
 pub const bucket: Color = :rgb(0, 125, 85)
@@ -26,6 +26,7 @@ pub const alarm: Color = :rgb(235, 70, 60)
 pub const skyline: Color = :rgb(38, 38, 62)
 pub const lamp: Color = :rgb(215, 175, 95)
 pub const office_light: Color = :rgb(255, 245, 175)
+pub const visitor: Color = :rgb(44, 32, 24)
 pub const pavement: Color = :rgb(88, 88, 92)
 pub const road: Color = :rgb(38, 38, 40)
 pub const text: Color = :rgb(238, 238, 238)

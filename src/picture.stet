@@ -27,9 +27,11 @@ pub fn paint(deposits: Deposits, drips: [Drip], columns: Size, rows: Size) -> Ca
     scene.paint_pane(edit canvas, glass, tower.corner(id).column, id / tower.bays * pitch)
   }
 
+  // A squeezed ledge has glass behind it, and with 16 colors its usual gray would be lost against
+  // a dirty pane.
   ledge = (if is_squeezed { "▄" } else { "█" }).repeat(tower.width)
   for floor in 1..=tower.floors {
-    canvas.paint(0, floor * pitch - 1, ledge, palette.sunlit_ledge)
+    canvas.paint(0, floor * pitch - 1, ledge, palette.pale_ledge)
   }
 
   // A drip that's still running is shown on its floor's ledge, where it can't hide a streak.

@@ -110,7 +110,7 @@ fn paint_visitor(edit canvas: Canvas, work: Shift) {
   corner = tower.corner(visitor.pane)
   lines = if work.tower.is_open(visitor.pane) { [`/‾‾‾\`, `\ ☺ /`] } else { ["!   !", "! ☺ !"] }
   for row, line in lines {
-    canvas.paint(corner.column, corner.row + row, line, palette.streak, palette.office_light)
+    canvas.paint(corner.column, corner.row + row, line, palette.visitor, palette.office_light)
   }
 }
 
@@ -139,6 +139,8 @@ fn paint_platform(edit canvas: Canvas, shape: Tower, deck: Platform, lit_pane: P
   for column in 0..tower.width {
     (row, is_low) = deck.deck_at(column)
     if row < tower.height and tower.is_ledge(row) and shape.gaps_below(row).has(column) { continue }
+
+    // With 16 colors, the deck's usual yellow would be lost against a lit window.
     is_backlit = lit_pane is some(lit) and row < tower.height and Spot { column, row }.pane() == lit
     ink = if is_backlit { palette.backlit_deck } else { palette.deck }
     canvas.paint(column, row, if is_low { "▄" } else { "▀" }, ink)
