@@ -98,136 +98,30 @@ pub fn Wall.wipe(edit self, hand: Spot) {
   if load > 0 { @drips.push(Drip { spot: hand.on_ledge(), load }) }
 }
 
-// How many ticks a drip stays at a spot. It creeps along a ledge, and swells at a gap before it
-// falls, which gives the player time to answer.
-table ticks_at_spot(is_ledge: Bool, step: Step) -> Size {
-  false | _     => 6
-  true  | :down => 70
-  true  | _     => 10
-}
-
-// Moves a drip to its next spot. Returns what's left of it, if any.
-fn Deposits.advance(edit self, drip: Drip, shape: Tower) -> Drip? {
-  proved require @has_room_for(drip)
-
-  claim never panics
-  claim @total() + load_of(result) == old @total() + drip.load
-  claim if result is some(moved) { some(moved.spot) == route.next_spot(shape, drip.spot) }
-
-  // **It dirties each pane that it crosses,** by one unit as it gets there, and no other pane.
-  claim every id in 0..tower.pane_count {
-    if route.next_spot(shape, drip.spot) is some(next)
-        and next.pane() == some(id)
-        and drip.spot.pane() != some(id) {
-      @panes[id].dirt() == (old @panes)[id].dirt() + 1 and @panes[id].streaks[next.lane()]
-    } else {
-      @panes[id] == (old @panes)[id]
-    }
-  }
-
-  next = route.next_spot(shape, drip.spot) else {
-    @street += drip.load
-    return none
-  }
-
-  if tower.is_ledge(drip.spot.row) and next.pane() is some(id) {
-    @panes[id].stain(next.lane())
-    return Drip { ..drip, spot: next, load: try Load.of(drip.load - 1), age: 0 }
-  }
-
-  Drip { ..drip, spot: next, age: 0 }
-}
-
-// The bucket is five columns wide, and takes a drip that's hanging or falling up to two rows above
-// its mouth. So on a level deck, it can serve the gaps of whichever floor the washer is at. A drip
-// that was poured out of it is never in its reach.
-fn can_catch(drip: Drip, shape: Tower, mouth: Mouth) -> Bool {
-  claim result == is_in_reach(drip, shape, mouth)
-
-  not drip.is_poured
-    and route.step_from(shape, drip.spot) == :down
-    and (drip.spot.column - mouth.column).abs() <= 2
-    and 0 <= mouth.row - drip.spot.row <= 2
-}
-
-fn Wall.catch_drips(edit self, shape: Tower, mouth: Mouth) {
-  claim never panics
-  claim @deposits.bucket == (old self).filled(old @drips, shape, mouth)
-  claim @drips == (old self).past_bucket(shape, mouth)
+// Tips some of the bucket's dirt out, onto the ledge of this spot's floor.
+pub fn Wall.slop(edit self, spot: Spot) {
+  claim @deposits.bucket == max(old @deposits.bucket - max_slop, 0)
   claim @deposits.panes == old @deposits.panes and @deposits.street == old @deposits.street
+  claim @drips
+    == old @drips + released(min(old @deposits.bucket, max_slop), spot.on_ledge(), is_poured: false)
 
-  // What's left of a drip is where it was, and it's out of reach unless the bucket is full.
-  claim every drip in @drips {
-    any before in old @drips { is_rest_of(before, drip) }
-  }
-
-  claim @is_bucket_full() or every drip in @drips { not is_in_reach(drip, shape, mouth) }
-
-  var missed = List<Drip>()
-  for at, drip in @drips {
-    invariant @deposits.panes == old @deposits.panes and @deposits.street == old @deposits.street
-    invariant @deposits.bucket == (old self).filled(@drips[..at], shape, mouth)
-    invariant @deposits.bucket + missed.sum(each => each.load)
-      == old @deposits.bucket + @drips[..at].sum(each => each.load)
-    invariant missed == (old self).uncaught(at, shape, mouth)
-    invariant every rest in missed {
-      any before in @drips { is_rest_of(before, rest) }
-    }
-
-    invariant @bucket_size == some(@deposits.bucket)
-      or every rest in missed { not is_in_reach(rest, shape, mouth) }
-
-    offered = if can_catch(drip, shape, mouth) { drip.load } else { 0 }
-    caught = if @bucket_size is some(size) {
-      min(offered, size - @deposits.bucket)
-    } else {
-      offered
-    }
-
-    @deposits.bucket += caught
-    if Load.of(drip.load - caught) is some(load) { missed.push(Drip { ..drip, load }) }
-  }
-
-  @drips = missed
+  load = Load.of(min(@deposits.bucket, max_slop)) else return
+  @deposits.bucket -= load
+  @drips.push(Drip { spot: spot.on_ledge(), load })
 }
 
-fn is_due_to_move(drip: Drip, shape: Tower) -> Bool {
-  claim result == has_waited(drip, shape)
+// Empties the bucket onto the ledge of this spot's floor, as one drip.
+pub fn Wall.pour(edit self, spot: Spot) {
+  claim @deposits.bucket == 0
+  claim @deposits.panes == old @deposits.panes and @deposits.street == old @deposits.street
+  claim @drips == old @drips + released(old @deposits.bucket, spot.on_ledge(), is_poured: true)
 
-  drip.age + 1 >= ticks_at_spot(tower.is_ledge(drip.spot.row), route.step_from(shape, drip.spot))
+  load = Load.of(@deposits.bucket) else return
+  @deposits.bucket = 0
+  @drips.push(Drip { spot: spot.on_ledge(), load, is_poured: true })
 }
 
-fn Deposits.run(edit self, drip: Drip, shape: Tower) -> Drip? {
-  proved require @has_room_for(drip)
-
-  claim never panics
-  claim @total() + load_of(result) == old @total() + drip.load
-  claim @bucket == old @bucket
-  claim @street == old @street + fallen_load(drip, shape)
-  claim result == drip_after_tick(drip, shape)
-  claim if result is some(moved) {
-    moved.spot == drip.spot or some(moved.spot) == route.next_spot(shape, drip.spot)
-  }
-
-  claim every id in 0..tower.pane_count {
-    @panes[id].dirt() == (old @panes)[id].dirt() + if runs_onto(id, drip, shape) { 1 } else { 0 }
-  }
-
-  claim every id in 0..tower.pane_count { @panes[id].grime == (old @panes)[id].grime }
-  claim every id in 0..tower.pane_count {
-    every lane in 0..tower.pane_width {
-      @panes[id].streaks[lane]
-        == ((old @panes)[id].streaks[lane] or runs_down(id, lane, drip, shape))
-    }
-  }
-
-  if is_due_to_move(drip, shape) {
-    @advance(drip, shape)
-  } else {
-    Drip { ..drip, age: drip.age + 1 }
-  }
-}
-
+// The bucket catches what it can, and then each drip that's left waits or moves on.
 pub fn Wall.tick(edit self, shape: Tower, mouth: Mouth) {
   spec missed = (old self).past_bucket(shape, mouth)
 
@@ -294,25 +188,133 @@ pub fn Wall.tick(edit self, shape: Tower, mouth: Mouth) {
   @drips = running
 }
 
-// Tips some of the bucket's dirt out, onto the ledge of this spot's floor.
-pub fn Wall.slop(edit self, spot: Spot) {
-  claim @deposits.bucket == max(old @deposits.bucket - max_slop, 0)
-  claim @deposits.panes == old @deposits.panes and @deposits.street == old @deposits.street
-  claim @drips
-    == old @drips + released(min(old @deposits.bucket, max_slop), spot.on_ledge(), is_poured: false)
+// The bucket is five columns wide, and takes a drip that's hanging or falling up to two rows above
+// its mouth. So on a level deck, it can serve the gaps of whichever floor the washer is at. A drip
+// that was poured out of it is never in its reach.
+fn can_catch(drip: Drip, shape: Tower, mouth: Mouth) -> Bool {
+  claim result == is_in_reach(drip, shape, mouth)
 
-  load = Load.of(min(@deposits.bucket, max_slop)) else return
-  @deposits.bucket -= load
-  @drips.push(Drip { spot: spot.on_ledge(), load })
+  not drip.is_poured
+    and route.step_from(shape, drip.spot) == :down
+    and (drip.spot.column - mouth.column).abs() <= 2
+    and 0 <= mouth.row - drip.spot.row <= 2
 }
 
-// Empties the bucket onto the ledge of this spot's floor, as one drip.
-pub fn Wall.pour(edit self, spot: Spot) {
-  claim @deposits.bucket == 0
+fn Wall.catch_drips(edit self, shape: Tower, mouth: Mouth) {
+  claim never panics
+  claim @deposits.bucket == (old self).filled(old @drips, shape, mouth)
+  claim @drips == (old self).past_bucket(shape, mouth)
   claim @deposits.panes == old @deposits.panes and @deposits.street == old @deposits.street
-  claim @drips == old @drips + released(old @deposits.bucket, spot.on_ledge(), is_poured: true)
 
-  load = Load.of(@deposits.bucket) else return
-  @deposits.bucket = 0
-  @drips.push(Drip { spot: spot.on_ledge(), load, is_poured: true })
+  // What's left of a drip is where it was, and it's out of reach unless the bucket is full.
+  claim every drip in @drips {
+    any before in old @drips { is_rest_of(before, drip) }
+  }
+
+  claim @is_bucket_full() or every drip in @drips { not is_in_reach(drip, shape, mouth) }
+
+  var missed = List<Drip>()
+  for at, drip in @drips {
+    invariant @deposits.panes == old @deposits.panes and @deposits.street == old @deposits.street
+    invariant @deposits.bucket == (old self).filled(@drips[..at], shape, mouth)
+    invariant @deposits.bucket + missed.sum(each => each.load)
+      == old @deposits.bucket + @drips[..at].sum(each => each.load)
+    invariant missed == (old self).uncaught(at, shape, mouth)
+    invariant every rest in missed {
+      any before in @drips { is_rest_of(before, rest) }
+    }
+
+    invariant @bucket_size == some(@deposits.bucket)
+      or every rest in missed { not is_in_reach(rest, shape, mouth) }
+
+    offered = if can_catch(drip, shape, mouth) { drip.load } else { 0 }
+    caught = if @bucket_size is some(size) {
+      min(offered, size - @deposits.bucket)
+    } else {
+      offered
+    }
+
+    @deposits.bucket += caught
+    if Load.of(drip.load - caught) is some(load) { missed.push(Drip { ..drip, load }) }
+  }
+
+  @drips = missed
+}
+
+// How many ticks a drip stays at a spot. It creeps along a ledge, and swells at a gap before it
+// falls, which gives the player time to answer.
+table ticks_at_spot(is_ledge: Bool, step: Step) -> Size {
+  false | _     => 6
+  true  | :down => 70
+  true  | _     => 10
+}
+
+fn is_due_to_move(drip: Drip, shape: Tower) -> Bool {
+  claim result == has_waited(drip, shape)
+
+  drip.age + 1 >= ticks_at_spot(tower.is_ledge(drip.spot.row), route.step_from(shape, drip.spot))
+}
+
+// Gives one drip its tick. Returns what's left of it, if any.
+fn Deposits.run(edit self, drip: Drip, shape: Tower) -> Drip? {
+  proved require @has_room_for(drip)
+
+  claim never panics
+  claim @total() + load_of(result) == old @total() + drip.load
+  claim @bucket == old @bucket
+  claim @street == old @street + fallen_load(drip, shape)
+  claim result == drip_after_tick(drip, shape)
+  claim if result is some(moved) {
+    moved.spot == drip.spot or some(moved.spot) == route.next_spot(shape, drip.spot)
+  }
+
+  claim every id in 0..tower.pane_count {
+    @panes[id].dirt() == (old @panes)[id].dirt() + if runs_onto(id, drip, shape) { 1 } else { 0 }
+  }
+
+  claim every id in 0..tower.pane_count { @panes[id].grime == (old @panes)[id].grime }
+  claim every id in 0..tower.pane_count {
+    every lane in 0..tower.pane_width {
+      @panes[id].streaks[lane]
+        == ((old @panes)[id].streaks[lane] or runs_down(id, lane, drip, shape))
+    }
+  }
+
+  if is_due_to_move(drip, shape) {
+    @advance(drip, shape)
+  } else {
+    Drip { ..drip, age: drip.age + 1 }
+  }
+}
+
+// Moves a drip to its next spot. Returns what's left of it, if any.
+fn Deposits.advance(edit self, drip: Drip, shape: Tower) -> Drip? {
+  proved require @has_room_for(drip)
+
+  claim never panics
+  claim @total() + load_of(result) == old @total() + drip.load
+  claim if result is some(moved) { some(moved.spot) == route.next_spot(shape, drip.spot) }
+
+  // **It dirties each pane that it crosses,** by one unit as it gets there, and no other pane.
+  claim every id in 0..tower.pane_count {
+    if route.next_spot(shape, drip.spot) is some(next)
+        and next.pane() == some(id)
+        and drip.spot.pane() != some(id) {
+      @panes[id].dirt() == (old @panes)[id].dirt() + 1 and @panes[id].streaks[next.lane()]
+    } else {
+      @panes[id] == (old @panes)[id]
+    }
+  }
+
+  next = route.next_spot(shape, drip.spot) else {
+    @street += drip.load
+    return none
+  }
+
+  if tower.is_ledge(drip.spot.row) and next.pane() is some(id) {
+    @panes[id].stain(next.lane())
+    return Drip { ..drip, spot: next, load: try Load.of(drip.load - 1), age: 0 }
+  }
+
+  Drip { ..drip, spot: next, age: 0 }
 }
