@@ -74,41 +74,9 @@ fn Winch.cranked(self, direction: Direction) -> Winch? {
   Winch { depth: @depth, goal }
 }
 
-// A winch has rope from the roof to the pavement, and takes orders up to three rows ahead.
-spec fn Winch.can_give(self, steps: Int) -> Bool {
-  steps == 0
-    or steps_per_row <= @goal + steps <= tower.height * steps_per_row
-      and (@goal + steps - @depth).abs() <= 3 * steps_per_row
-}
-
-// Whether this platform is the one from `before` with that order taken, or refused for good reason.
-// An order moves nothing by itself.
-pub spec fn Platform.is_cranked_from(
-  self,
-  before: Platform,
-  winches: Winches,
-  direction: Direction,
-) -> Bool {
-  steps = if direction == :up { -steps_per_row } else { steps_per_row }
-  left = if winches == :right { 0 } else { steps }
-  right = if winches == :left { 0 } else { steps }
-  is_taken = before.left.can_give(left)
-    and before.right.can_give(right)
-    and (before.left.goal + left - before.right.goal - right).abs() <= 3 * steps_per_row
-  @left.goal == before.left.goal + (if is_taken { left } else { 0 })
-    and @right.goal == before.right.goal + (if is_taken { right } else { 0 })
-    and (@left.depth, @right.depth) == (before.left.depth, before.right.depth)
-    and (@washer, @bucket) == (before.washer, before.bucket)
-}
-
 // Orders one row of rope from these winches. If either can't give it, neither does.
 pub fn Platform.crank(edit self, winches: Winches, direction: Direction) {
   // **Each winch moves only its own end,** and only the way that it was told to.
-  claim if winches == :left { @right == old @right }
-  claim if winches == :right { @left == old @left }
-  claim @left == old @left or @left.goal == old @left.goal + direction.steps
-  claim @right == old @right or @right.goal == old @right.goal + direction.steps
-
   claim @is_cranked_from(old self, winches, direction)
 
   left = (if winches == :right { some(@left) } else { @left.cranked(direction) }) else return
@@ -130,31 +98,9 @@ fn Slider.slid(self, wanted: Speed) -> Slider {
   Slider { position, speed: if position == @position + speed { speed } else { 0 } }
 }
 
-// Whether this end has gone one step toward its own goal, or stayed if it was there.
-pub spec fn Winch.is_turned_from(self, before: Winch) -> Bool {
-  @goal == before.goal
-    and (@depth - before.depth).abs() <= 1
-    and (@goal - @depth).abs() == max((before.goal - before.depth).abs() - 1, 0)
-}
-
-// Whether the bucket was going fast enough to slop, and has been brought up short by a stop.
-pub spec fn Platform.has_slammed_since(self, before: Platform) -> Bool {
-  before.bucket.speed.abs() >= slop_speed
-    and @bucket.speed == 0
-    and (@bucket.position == left_stop or @bucket.position == right_stop)
-}
-
-spec fn Platform.is_at(self, window: tower.PaneId?) -> Bool {
-  window is not none and @hand().nearest_pane() == window
-}
-
 // `push` is the wind's, as so many rows of tilt. Returns whether the bucket has slammed into a
 // stop.
 pub fn Platform.tick(edit self, push: Int = 0, open_window: tower.PaneId? = none) -> Bool {
-  // An end that has no orders stays where it is.
-  claim if (old @left).depth == (old @left).goal { @left == old @left }
-  claim if (old @right).depth == (old @right).goal { @right == old @right }
-
   claim @left.is_turned_from(old @left) and @right.is_turned_from(old @right)
   claim result == @has_slammed_since(old self)
 
@@ -221,4 +167,51 @@ pub fn Platform.mouth(self) -> Mouth {
   claim result.column == @bucket.column() and result.row == @deck_at(result.column).0 + 1
 
   Mouth { column: @bucket.column(), row: @deck_at(@bucket.column()).0 + 1 }
+}
+
+// The rest of this file is only for the claims above.
+
+// A winch has rope from the roof to the pavement, and takes orders up to three rows ahead.
+spec fn Winch.can_give(self, steps: Int) -> Bool {
+  steps == 0
+    or steps_per_row <= @goal + steps <= tower.height * steps_per_row
+      and (@goal + steps - @depth).abs() <= 3 * steps_per_row
+}
+
+// Whether this platform is the one from `before` with that order taken, or refused for good reason.
+// An order moves nothing by itself.
+pub spec fn Platform.is_cranked_from(
+  self,
+  before: Platform,
+  winches: Winches,
+  direction: Direction,
+) -> Bool {
+  steps = if direction == :up { -steps_per_row } else { steps_per_row }
+  left = if winches == :right { 0 } else { steps }
+  right = if winches == :left { 0 } else { steps }
+  is_taken = before.left.can_give(left)
+    and before.right.can_give(right)
+    and (before.left.goal + left - before.right.goal - right).abs() <= 3 * steps_per_row
+  @left.goal == before.left.goal + (if is_taken { left } else { 0 })
+    and @right.goal == before.right.goal + (if is_taken { right } else { 0 })
+    and (@left.depth, @right.depth) == (before.left.depth, before.right.depth)
+    and (@washer, @bucket) == (before.washer, before.bucket)
+}
+
+// Whether this end has gone one step toward its own goal, or stayed if it was there.
+pub spec fn Winch.is_turned_from(self, before: Winch) -> Bool {
+  @goal == before.goal
+    and (@depth - before.depth).abs() <= 1
+    and (@goal - @depth).abs() == max((before.goal - before.depth).abs() - 1, 0)
+}
+
+// Whether the bucket was going fast enough to slop, and has been brought up short by a stop.
+pub spec fn Platform.has_slammed_since(self, before: Platform) -> Bool {
+  before.bucket.speed.abs() >= slop_speed
+    and @bucket.speed == 0
+    and (@bucket.position == left_stop or @bucket.position == right_stop)
+}
+
+spec fn Platform.is_at(self, window: tower.PaneId?) -> Bool {
+  window is not none and @hand().nearest_pane() == window
 }
