@@ -15,7 +15,7 @@ pub data Visitor { pane: PaneId, arrived: Size }
 
 // The whole morning's visits are drawn at dawn, so a tower has the same ones each time. About half
 // are under a gap.
-pub fn plan(edit rng: Rng, gaps_per_ledge: tower.GapCount = 2) -> List<Visit> {
+pub fn plan(edit rng: Rng, gaps_per_ledge: tower.GapCount) -> List<Visit> {
   var visits = List<Visit>(), arrives = 0
   loop {
     arrives += rng.between(16, 28) * ticks_per_second

@@ -1,6 +1,6 @@
 test "someone comes to a window every 16 to 28 seconds, all morning" (seed: u32) {
   var rng = random.new(seed), last = 0
-  for visit in plan(edit rng) {
+  for visit in plan(edit rng, tower.single_tower_gaps) {
     expect 16 * 20 <= visit.arrives - last <= 28 * 20
     last = visit.arrives
   }

@@ -25,7 +25,7 @@ test "water gets off a ledge in the fewest steps" (gaps: List<Column>, start: Co
 
 test "water from anywhere reaches the street" (seed: u32, start: Spot) {
   var rng = random.new(seed), spot = start, steps = 0
-  shape = Tower.generate(edit rng)
+  shape = Tower.generate(edit rng, tower.single_tower_gaps)
   while next_spot(shape, spot) is some(next) {
     spot = next
     steps += 1

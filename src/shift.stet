@@ -98,7 +98,7 @@ fn Shift.at_dawn(number: u32, today: Day?) -> Shift {
   claim result.day == today and result.wall.bucket_size == today?.bucket_size
 
   var rng = random.new(number)
-  gaps = today?.gaps else 2
+  gaps = today?.gaps else tower.single_tower_gaps
   shape = Tower.generate(edit rng, gaps)
   grime = List.filled_by(tower.pane_count, _ => Size(rng.between(2, 4)))
   Shift {

@@ -98,6 +98,9 @@ fn gap_in_bays(edit rng: Rng, first: Int, last: Int) -> Column {
 
 pub type GapCount = Int where 1 <= it <= 3
 
+// How many gaps each ledge has outside a week, where the day decides.
+pub const single_tower_gaps: GapCount = 2
+
 // For each of a ledge's gaps, the first and last bay that it can be in. They're spread out, so that
 // two never share a bay. None is in an end bay, where a bucket left at its stop would catch
 // everything.
@@ -107,7 +110,7 @@ table gap_bays(gaps: GapCount) -> List<(Int, Int)> {
   else => [(1, 2), (3, 3), (4, 5)]
 }
 
-pub fn Tower.generate(edit rng: Rng, gaps_per_ledge: GapCount = 2) -> Tower {
+pub fn Tower.generate(edit rng: Rng, gaps_per_ledge: GapCount) -> Tower {
   var gaps = List<List<Column>>()
   for _ in 0..floors {
     gaps.push(gap_bays(gaps_per_ledge).map(((first, last)) => gap_in_bays(edit rng, first, last)))

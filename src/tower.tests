@@ -16,7 +16,7 @@ test "each pane is a block of five spots by two" {
 
 test "every ledge has a gap in each half, over glass and away from the ends" (seed: u32) {
   var rng = random.new(seed)
-  for gaps in Tower.generate(edit rng).gaps {
+  for gaps in Tower.generate(edit rng, single_tower_gaps).gaps {
     expect gaps.size == 2 and gaps[0] < width / 2 < gaps[1]
     expect gaps.all(gap => 6 < gap < 36 and gap % 6 != 0)
   }
