@@ -98,6 +98,9 @@ pub fn App.skip_to_nine(edit self) {
 }
 
 fn App.end_if_done(edit self) {
+  claim if old @finished_at is none { @has_gone_on_from(old @shift) }
+  claim @has_result_if_over()
+
   @finish_early_if_spotless()
   @close_if_over()
 }
