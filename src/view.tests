@@ -13,6 +13,15 @@ test "the clock waits for the briefing" {
   expect not player.shows("Space start") and player.app.shift.now == 5
 }
 
+test "the first shift goes as README.md shows" {
+  var player = Player.of(App.new(7))
+  player.press("   ", ticks: 40)
+  expect player.shows("238 s left") and player.shows("Clean panes 1 of 70")
+  expect player.shows("▀•●▀▀▀▀▀▀▽▀")
+  player.press("pf")
+  expect player.shows("Score 1 of 70") and player.screen().count("║") == 3
+}
+
 test "a day's briefing gives its terms and explains pouring, on the smallest screen" {
   (today, terms) = each(
     (Day.monday, "Score 40 to pass. Each ledge has 1 gap, and the bucket holds 60."),
