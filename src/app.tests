@@ -28,7 +28,7 @@ fn App.finish(edit self, today: Day, score: Int) -> Outcome {
 }
 
 test "Monday is passed with 40 and not 39, and a worse, restarted or unfinished try changes nothing" {
-  var game = open_week()
+  var game = load_week()
   expect game.finish(:monday, 39).is_new_best
   game.start_day(:tuesday)
   expect game.stage == :board
@@ -42,41 +42,41 @@ test "Monday is passed with 40 and not 39, and a worse, restarted or unfinished 
     game.pause()
   }
 
-  expect open_week().statuses() == [Status.passed, :open, :locked, :locked, :locked]
-  expect open_week().record().best(:monday) == 40
+  expect load_week().statuses() == [Status.passed, :open, :locked, :locked, :locked]
+  expect load_week().record().best(:monday) == 40
 }
 
 test "a score is saved in the tick that reaches nine" {
-  var game = open_week()
+  var game = load_week()
   game.start_day(:monday)
   for _ in 1..shift.deadline { game.tick() }
   expect Fs.files.is_empty()
   game.tick()
-  expect open_week().record().best(:monday) == 0
+  expect load_week().record().best(:monday) == 0
   game.tick()
   expect game.outcome() == Outcome { is_new_best: true }
 }
 
 test "with two games open, 45 doesn't replace the other's 55, and isn't a new best" {
-  var first = open_week(), second = open_week()
+  var first = load_week(), second = load_week()
   expect first.finish(:monday, 55).is_new_best
   expect not second.finish(:monday, 45).is_new_best
-  expect open_week().record().best(:monday) == 55 and second.record().best(:monday) == 55
+  expect load_week().record().best(:monday) == 55 and second.record().best(:monday) == 55
 }
 
 test "a score that can't be saved still opens the next day, and goes into the next save" {
-  var game = open_week()
+  var game = load_week()
   Fs.free_bytes = 0
   expect game.finish(:monday, 40)
     == Outcome { is_new_best: true, why_not_saved: "the disk is full" }
-  expect open_week().record() == Record.new()
+  expect load_week().record() == Record.new()
   Fs.free_bytes = 1000
   expect game.finish(:tuesday, 1) == Outcome { is_new_best: true }
-  expect open_week().record().best(:monday) == 40 and open_week().record().best(:tuesday) == 1
+  expect load_week().record().best(:monday) == 40 and load_week().record().best(:tuesday) == 1
 }
 
 test "a record that's damaged while the game is open is left alone" {
-  var game = open_week()
+  var game = load_week()
   io.save("week.json", "hello")
   expect game.finish(:monday, 1).why_not_saved == "the record is damaged"
   expect io.read_text("week.json") == "hello"
@@ -90,7 +90,7 @@ test "the last wipe ends the shift and saves 70, if the bucket will catch its dr
   var game = working_on(shift.last_pane(grime: 3, gap: 9, now: 4000))
   game.wipe()
   expect game.stage == :finished and game.finished_at == 4000 and game.shift.score() == 70
-  expect game.shift.wall.deposits.bucket == 3 and open_week().record().best(:monday) == 70
+  expect game.shift.wall.deposits.bucket == 3 and load_week().record().best(:monday) == 70
 
   // It isn't recorded again, which would make it a tie.
   game.wipe()
@@ -106,7 +106,7 @@ test "a wipe that was waiting finishes early too, unless it's made in the tick t
   game.wait(9)
   expect game.stage == :working and Fs.files.is_empty()
   game.tick()
-  expect game.finished_at == finished_at and open_week().record().best(:monday) == 70
+  expect game.finished_at == finished_at and load_week().record().best(:monday) == 70
 }
 
 test "a shift that's skipped didn't finish early, even if a waiting wipe cleans the last pane" {

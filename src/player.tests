@@ -31,7 +31,7 @@ pub fn Player.working_on(take work: Shift) -> Player { Player.of(app.working_on(
 // A player at the board, whose record has these best scores.
 pub fn Player.in_week(best_scores: Str) -> Player {
   io.save("week.json", "\{\"best_scores\":[{best_scores}]}")
-  Player.of(app.open_week())
+  Player.of(app.load_week())
 }
 
 // A player at a day's briefing, who has just managed to pass every day.

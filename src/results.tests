@@ -163,7 +163,7 @@ test "a save that fails is reported beside the result, with room left for the ke
 }
 
 test "an early finish that can't be saved fits the smallest screen" {
-  var player = Player.of(app.open_week("nowhere/week.json"))
+  var player = Player.of(app.load_week("nowhere/week.json"))
   player.press("1")
   player.work_shift()
   for words in [
