@@ -69,10 +69,10 @@ The usual record can't be a symbolic link that leads out of its folder: the game
 - While both winches are still, the washer never slides onto an open window.
 - The score is the number of panes that are clean at nine, and the shift doesn't change after that.
 - A shift finishes early just when every pane is clean and skipping to nine would score 70.
-- No wipe, pour, winch order or tick of the clock can make a shift panic.
+- No wipe, pour, winch order or tick of the clock can cause a panic in the shift itself.
 - A day can be played exactly when every earlier day is passed.
 - While a game runs, none of its best scores goes down, and a day's best is at least each score that it has ended with.
-- When a day ends, and when a failed save is tried again, either the save works or the game keeps the reason.
+- When the game records a score, or tries a failed save again, either the save works or the game keeps the reason.
 - Given the file's scores and the game's, a save makes a record with each day's score at least as high as in both. Nothing but a save changes a file.
 
 ## What's only tested
@@ -82,6 +82,6 @@ The usual record can't be a symbolic link that leads out of its folder: the game
 - So are the game's amounts and timings, such as what a wipe takes off, how long a drip waits, how things slide, and when the bucket slops.
 - So are a new tower's gaps and grime, when gusts blow and windows open, and that a window stops the washer while a winch turns.
 - So are each day's terms, what counts as a new best, that a best is never higher than you've earned, and that a skip ends as waiting for nine would.
-- So is all reading and writing of the record's file: that a saved score survives a restart, a kill, a power cut or another game's save, that a damaged or linked record is left alone, and that every way of leaving retries a failed save and reports it.
+- So is all reading and writing of the record's file: that it doesn't panic, that a saved score survives a restart, a kill, a power cut or another game's save, that a damaged or linked record is left alone, and that every way of leaving retries a failed save and reports it.
 
 A scripted player, at four keys a second, checks that minding the bucket can score 70 and that ignoring it does worse. He passes all five days, and fails Thursday and Friday if he doesn't pour.
